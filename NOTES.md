@@ -1,0 +1,14 @@
+# Notes
+
+## Open questions
+- **Does one refused pair or bearing spoil the whole fix?** We assume not. It's left out and listed, and the fix is made from the rest. The call fails only if no crossing is left. Otherwise two stations on opposite sides of the animal would block a fix that a third station makes good.
+- **How long is the fix window?** SPEC.md gives no length, and it depends on the animal, so the caller has to state it. No length is too long, so a caller can let old bearings in by a long window, without the opt-out.
+- **What about a bearing taken after the time of the fix?** It's refused, even under the opt-out. Otherwise a clock that's set far ahead would make a bearing that never goes stale.
+
+## Rules that must always hold
+1. Every stored bearing is between 0 and 3599 tenths, however often it's adjusted or corrected.
+2. The crossing angle of two bearings is the same in either order, and never exceeds 900 tenths.
+3. Without the opt-out, no fix uses a crossing under fifteen degrees.
+4. Without the opt-out, no fix uses a bearing older than the fix window.
+5. A good pair of bearings is never thrown away, and I'm told of everything that was refused.
+6. A crossing is where both antennas pointed, and never behind one of them.

@@ -1,0 +1,3 @@
+# bearings
+
+A Stet package that combines bearings on a radio collar into a fix.
