@@ -12,3 +12,6 @@
 4. Without the opt-out, no fix uses a bearing older than the fix window.
 5. A good pair of bearings is never thrown away, and I'm told of everything that was refused.
 6. A crossing is where both antennas pointed, and never behind one of them.
+
+## Other rules
+- Lines that cross less than a millimeter ahead of a station count as crossing behind it. So two bearings from one station never make a crossing.

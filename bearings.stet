@@ -3,9 +3,11 @@
 pub module
 
 import ./src/compass
+import ./src/plane
 
 pub type CrossingAngle = compass.CrossingAngle
 
 pub type Tenths = compass.Tenths
 
 pub type Bearing = compass.Bearing
+pub type EastNorth = plane.EastNorth
