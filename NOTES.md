@@ -15,3 +15,6 @@
 
 ## Other rules
 - Lines that cross less than a millimeter ahead of a station count as crossing behind it. So two bearings from one station never make a crossing.
+- Exactly fifteen degrees is accepted, and so is a bearing that's exactly as old as the window.
+- A sighting whose station isn't a finite position within a billion meters of the origin is refused.
+- Each sighting or pair is refused for one reason, and a pair that has a refused sighting in it isn't listed as well. A pair is only called shallow if nothing else is wrong with it.

@@ -1,0 +1,89 @@
+// Decides which bearings, and which pairs of them, a fix may use.
+import ./compass { Bearing, CrossingAngle }
+import ./plane { EastNorth }
+
+const least_crossing_angle = 150
+
+// One bearing, with where and when it was taken.
+pub data Sighting { station: EastNorth, bearing: Bearing, taken: Moment }
+
+// One side of a crossing: a sighting, its index in the caller's list, and the distance in meters
+// from its station to the crossing.
+pub data Leg { index: Size, sighting: Sighting, range: F64 }
+
+pub data Crossing { first: Leg, second: Leg, angle: CrossingAngle, point: EastNorth }
+
+// Why a sighting or a pair was left out. The numbers are indexes in the caller's list.
+pub type Refusal =
+  | off_grid(Size)
+  | after_fix(Size)
+  | stale(Size)
+  | parallel(Size, Size)
+  | behind(Size, Size)
+  | shallow(Size, Size)
+
+pub Refusal is Shown {
+  fn text(self) -> Text {
+    match self {
+      :off_grid(i) => "sighting {i} has a station that's off the grid"
+      :after_fix(i) => "sighting {i} was taken after the time of the fix"
+      :stale(i) => "sighting {i} is older than the fix window"
+      :parallel(i, j) => "sightings {i} and {j} are parallel"
+      :behind(i, j) => "sightings {i} and {j} cross at or behind a station"
+      :shallow(i, j) => "sightings {i} and {j} cross at less than 15°"
+    }
+  }
+}
+
+// What a fix is held to.
+pub data Rules { at: Moment, window: Duration }
+
+pub data Screened { crossings: List<Crossing>, refusals: List<Refusal> }
+
+// A pair that has a refused sighting in it gets no refusal of its own.
+pub fn screen(sightings: [Sighting], rules: Rules) -> Screened {
+  var crossings = List<Crossing>(), refusals = List<Refusal>()
+  for i, sighting in sightings {
+    if rules.refusal(i, sighting) is some(refusal) {
+      refusals.push(refusal)
+      continue
+    }
+
+    for j in i + 1..sightings.size {
+      if rules.refusal(j, sightings[j]) is not none { continue }
+      match judge_pair(sightings, i, j) {
+        :used(crossing) => crossings.push(crossing)
+        :refused(refusal) => refusals.push(refusal)
+      }
+    }
+  }
+
+  Screened { crossings, refusals }
+}
+
+fn Rules.refusal(self, index: Size, sighting: Sighting) -> Refusal? {
+  if not sighting.station.is_on_grid() { return :off_grid(index) }
+  if sighting.taken > @at { return :after_fix(index) }
+  if @at - sighting.taken > @window { return :stale(index) }
+  none
+}
+
+type Verdict = used(Crossing) | refused(Refusal)
+
+// The angle is tested last, so that a pair is only called shallow if nothing else is wrong with it.
+fn judge_pair(sightings: [Sighting], i: Size, j: Size) -> Verdict {
+  first = sightings[i]
+  second = sightings[j]
+  angle = first.bearing.crossing_angle(second.bearing)
+  meeting = plane.meet(first.station, first.bearing, second.station, second.bearing)
+    else return :refused(if angle == 0 { :parallel(i, j) } else { :behind(i, j) })
+
+  if angle < least_crossing_angle { return :refused(:shallow(i, j)) }
+
+  :used(Crossing {
+    first: Leg { index: i, sighting: first, range: meeting.first_range },
+    second: Leg { index: j, sighting: second, range: meeting.second_range },
+    angle,
+    point: meeting.point,
+  })
+}

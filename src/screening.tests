@@ -1,0 +1,109 @@
+import ./samples { aimed, animal, noon, turned }
+
+const rules = Rules { at: noon, window: 10m }
+
+fn pairs(screened: Screened) -> List<(Int, Int)> {
+  screened.crossings.map(crossing => (Int(crossing.first.index), Int(crossing.second.index)))
+}
+
+test "a crossing says which pair crossed, where, and at what angle" {
+  screened = screen([aimed(3500, 400.0), aimed(500, 900.0)], rules)
+  expect pairs(screened) == [(0, 1)] and screened.refusals.is_empty()
+
+  crossing = screened.crossings[0]
+  expect crossing.angle == 600 and (crossing.point - animal).length() < 1e-6
+  expect crossing.first.range.is_near(400.0, 1e-6) and crossing.second.range.is_near(900.0, 1e-6)
+}
+
+test "15 degrees is accepted and 14.9 is refused, all round the compass" {
+  for start in 0..3600 {
+    for apart in [150, 1650, -150, -1650] {
+      expect pairs(screen([aimed(start), aimed(start + apart)], rules)) == [(0, 1)]
+    }
+
+    for apart in [149, 1651, -149, -1651] {
+      screened = screen([aimed(start), aimed(start + apart)], rules)
+      expect screened.crossings.is_empty() and screened.refusals == [:shallow(0, 1)]
+    }
+  }
+}
+
+test "a bearing is fresh from the time of the fix back to the very edge of the window" {
+  sightings = [
+    aimed(0, age: 10m + 1us),
+    aimed(400, age: 10m),
+    aimed(800, age: -1us),
+    aimed(1200, age: 0s),
+  ]
+
+  screened = screen(sightings, rules)
+  expect pairs(screened) == [(1, 3)] and screened.refusals == [:stale(0), :after_fix(2)]
+}
+
+test "times at the ends of the calendar are refused" {
+  sightings = [aimed(0, age: 200_000_000h), aimed(900, age: -200_000_000h)]
+  expect screen(sightings, rules).refusals == [:stale(0), :after_fix(1)]
+}
+
+test "a station with no position is refused" {
+  lost = Sighting { ..aimed(450), station: EastNorth { east: F64.nan(), north: 0.0 } }
+  screened = screen([aimed(0), lost, aimed(900)], rules)
+  expect pairs(screened) == [(0, 2)] and screened.refusals == [:off_grid(1)]
+}
+
+test "a pair that doesn't meet says why" {
+  expect screen([aimed(0), aimed(1800)], rules).refusals == [:parallel(0, 1)]
+  expect screen([aimed(0), turned(aimed(each(100, 900)), 1800)], rules).refusals == [:behind(0, 1)]
+}
+
+type Minutes = Int where -2 <= it <= 13
+data Plan { bearing: Bearing, age: Minutes, is_backward: Bool }
+
+// The model goes by how each sighting was laid out, and works out no geometry.
+test "it agrees with a plain model of the rules" (plans: List<Plan>) {
+  sightings = plans.map(plan => {
+    turned(aimed(plan.bearing.tenths, age: plan.age * 1m), if plan.is_backward { 1800 } else { 0 })
+  })
+
+  var used = List<(Int, Int)>(), refused = List<Refusal>()
+  for i, a in plans {
+    if a.age < 0 { refused.push(:after_fix(i)) }
+    if a.age > 10 { refused.push(:stale(i)) }
+    for j, b in plans {
+      if j <= i or not (0 <= a.age <= 10 and 0 <= b.age <= 10) { continue }
+      apart = (a.bearing.tenths - b.bearing.tenths).abs()
+      if apart == 0 or apart == 1800 {
+        refused.push(:parallel(i, j))
+      } else if a.is_backward or b.is_backward {
+        refused.push(:behind(i, j))
+      } else if 150 <= apart <= 1650 or 1950 <= apart <= 3450 {
+        used.push((i, j))
+      } else {
+        refused.push(:shallow(i, j))
+      }
+    }
+  }
+
+  screened = screen(sightings, rules)
+  expect pairs(screened) == used and screened.refusals == refused
+}
+
+test "each refusal names its sightings" {
+  refusals: List<Refusal> = [
+    :off_grid(1),
+    :after_fix(2),
+    :stale(3),
+    :parallel(0, 4),
+    :behind(0, 5),
+    :shallow(0, 6),
+  ]
+
+  expect refusals.map(refusal => "{refusal}") == [
+    "sighting 1 has a station that's off the grid",
+    "sighting 2 was taken after the time of the fix",
+    "sighting 3 is older than the fix window",
+    "sightings 0 and 4 are parallel",
+    "sightings 0 and 5 cross at or behind a station",
+    "sightings 0 and 6 cross at less than 15°",
+  ]
+}
