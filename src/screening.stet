@@ -42,6 +42,11 @@ pub data Screened { crossings: List<Crossing>, refusals: List<Refusal> }
 
 // A pair that has a refused sighting in it gets no refusal of its own.
 pub fn screen(sightings: [Sighting], rules: Rules) -> Screened {
+  claim every crossing in result.crossings { is_sound(crossing, sightings, rules) }
+
+  // Every good pair is used, and whatever isn't used is reported.
+  claim every i in 0..sightings.size { is_accounted_for(result, sightings, rules, i) }
+
   var crossings = List<Crossing>(), refusals = List<Refusal>()
   for i, sighting in sightings {
     if rules.refusal(i, sighting) is some(refusal) {
@@ -86,4 +91,65 @@ fn judge_pair(sightings: [Sighting], i: Size, j: Size) -> Verdict {
     angle,
     point: meeting.point,
   })
+}
+
+// The claims are written in these terms, which take their numbers from SPEC.md and not the code.
+
+pub spec fn is_usable(sighting: Sighting, rules: Rules) -> Bool {
+  sighting.station.is_on_grid()
+    and 0 <= rules.at.micros() - sighting.taken.micros() <= rules.window.micros()
+}
+
+pub spec fn is_wide(a: Sighting, b: Sighting) -> Bool { a.bearing.crossing_angle(b.bearing) >= 150 }
+
+// The crossing is of two of the caller's own sightings, and breaks no rule.
+pub spec fn is_sound(crossing: Crossing, sightings: [Sighting], rules: Rules) -> Bool {
+  first = crossing.first
+  second = crossing.second
+  first.index < second.index < sightings.size
+    and identical(first.sighting, sightings[first.index])
+    and identical(second.sighting, sightings[second.index])
+    and is_usable(first.sighting, rules)
+    and is_usable(second.sighting, rules)
+    and is_wide(first.sighting, second.sighting)
+    and crossing.angle == first.sighting.bearing.crossing_angle(second.sighting.bearing)
+    and first.range > 0.0
+    and second.range > 0.0
+}
+
+pub spec fn is_accounted_for(
+  screened: Screened,
+  sightings: [Sighting],
+  rules: Rules,
+  i: Size,
+) -> Bool {
+  if i >= sightings.size { return false }
+  if not is_usable(sightings[i], rules) {
+    return screened.refusals.has(:off_grid(i))
+      or screened.refusals.has(:after_fix(i))
+      or screened.refusals.has(:stale(i))
+  }
+
+  every j in i + 1..sightings.size { is_pair_accounted_for(screened, sightings, rules, i, j) }
+}
+
+pub spec fn is_pair_accounted_for(
+  screened: Screened,
+  sightings: [Sighting],
+  rules: Rules,
+  i: Size,
+  j: Size,
+) -> Bool {
+  if i >= sightings.size or j >= sightings.size { return false }
+  a = sightings[i]
+  b = sightings[j]
+  if not is_usable(b, rules) {
+    true
+  } else if plane.meet(a.station, a.bearing, b.station, b.bearing) is none {
+    screened.refusals.has(:parallel(i, j)) or screened.refusals.has(:behind(i, j))
+  } else if not is_wide(a, b) {
+    screened.refusals.has(:shallow(i, j))
+  } else {
+    any crossing in screened.crossings { crossing.first.index == i and crossing.second.index == j }
+  }
 }
