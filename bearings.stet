@@ -3,11 +3,55 @@
 pub module
 
 import ./src/compass
+import ./src/estimate
 import ./src/plane
-
-pub type CrossingAngle = compass.CrossingAngle
-
-pub type Tenths = compass.Tenths
+import ./src/screening { Rules }
 
 pub type Bearing = compass.Bearing
+pub type Tenths = compass.Tenths
+pub type CrossingAngle = compass.CrossingAngle
 pub type EastNorth = plane.EastNorth
+pub type Sighting = screening.Sighting
+pub type Crossing = screening.Crossing
+pub type Leg = screening.Leg
+pub type Refusal = screening.Refusal
+
+pub type Window = Duration where it >= 0s
+
+// These depend on the animal and the equipment, so they have no defaults.
+pub data Settings {
+  // A bearing that was taken longer than this before the fix is stale.
+  window: Window,
+}
+
+pub type Fix {
+  pub readonly position: EastNorth,
+  // The pairs that the fix was made from, in order of their indexes.
+  pub readonly crossings: List<Crossing>,
+  // The sightings and pairs that were left out.
+  pub readonly refusals: List<Refusal>,
+}
+
+// No two sightings made a crossing that could be used.
+pub data NoFix { refusals: List<Refusal> }
+
+NoFix is Shown {
+  fn text(self) -> Text {
+    first = @refusals.first() else return "no fix: it takes at least two sightings"
+    more = if @refusals.size > 1 { " (and {@refusals.size - 1} more)" } else { "" }
+    "no fix: {first}{more}"
+  }
+}
+
+// Estimates where the animal was at the given time. It leaves out every bearing that's older than
+// the window, and every pair that crosses at less than 15 degrees.
+pub fn locate(sightings: [Sighting], at: Moment, settings: Settings) -> Fix fails NoFix {
+  screened = screening.screen(sightings, Rules { at, window: settings.window })
+  if screened.crossings.is_empty() { fail NoFix { refusals: screened.refusals } }
+
+  Fix {
+    position: estimate.position(screened.crossings),
+    crossings: screened.crossings,
+    refusals: screened.refusals,
+  }
+}

@@ -1,0 +1,57 @@
+import ./src/samples { aimed, animal, noon, turned }
+
+const settings = Settings { window: 10m }
+
+test "three true bearings fix the animal" {
+  fix = locate([aimed(100, 800.0), aimed(1300, 2500.0), aimed(2500, 1200.0)], noon, settings)
+  expect (fix.position - animal).length() < 1e-6
+  expect fix.crossings.size == 3 and fix.refusals.is_empty()
+}
+
+test "there's no fix from fewer than two sightings" {
+  expect locate([], noon, settings) fails NoFix { refusals: [] }
+  expect locate([aimed(0)], noon, settings) fails NoFix { refusals: [] }
+}
+
+test "there's no fix from just a shallow crossing or a stale bearing" {
+  expect locate([aimed(0), aimed(149)], noon, settings) fails NoFix { refusals: [:shallow(0, 1)] }
+  expect locate([aimed(0), aimed(900, age: 11m)], noon, settings) fails NoFix {
+    refusals: [:stale(1)],
+  }
+}
+
+test "a third station makes good two that face each other" {
+  fix = locate([aimed(0), aimed(1790), aimed(900)], noon, settings)
+  expect (fix.position - animal).length() < 1e-6 and fix.refusals == [:shallow(0, 1)]
+}
+
+test "a shallow crossing doesn't pull the fix toward it" {
+  // The first two cross 5 degrees apart, far off the third's line. The two good crossings are on
+  // it.
+  fix = locate([aimed(0), turned(aimed(100), -50), aimed(900)], noon, settings)
+  expect fix.refusals == [:shallow(0, 1)]
+  expect fix.position.north.is_near(animal.north, 1e-6)
+}
+
+test "a stale bearing changes nothing, wherever it points" (bearing: Bearing, error: i16) {
+  good = [turned(aimed(0), 20), aimed(1200), aimed(2400)]
+  stale = turned(aimed(bearing.tenths, age: 11m), error)
+  without = locate(good, noon, settings)
+  fix = locate([stale, good[0], good[1], good[2]], noon, settings)
+  expect fix.position == without.position and fix.refusals == [:stale(0)]
+}
+
+test "the order of the sightings doesn't matter" {
+  a = turned(aimed(0, 300.0), 40)
+  b = turned(aimed(1100, 2000.0), -25)
+  c = turned(aimed(2300, 900.0), 10)
+  other = locate(each([a, c, b], [b, a, c], [b, c, a], [c, a, b], [c, b, a]), noon, settings)
+  expect (other.position - locate([a, b, c], noon, settings).position).length() < 1e-6
+}
+
+test "a failure gives its first reason" {
+  expect "{NoFix { refusals: [] }}" == "no fix: it takes at least two sightings"
+  expect "{NoFix { refusals: [:stale(0)] }}" == "no fix: sighting 0 is older than the fix window"
+  expect "{NoFix { refusals: [:parallel(0, 1), :stale(2)] }}"
+    == "no fix: sightings 0 and 1 are parallel (and 1 more)"
+}
