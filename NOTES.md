@@ -18,3 +18,4 @@
 - Exactly fifteen degrees is accepted, and so is a bearing that's exactly as old as the window.
 - A sighting whose station isn't a finite position within a billion meters of the origin is refused.
 - Each sighting or pair is refused for one reason, and a pair that has a refused sighting in it isn't listed as well. A pair is only called shallow if nothing else is wrong with it.
+- Every sighting counts as independent of the others, and all have the same bearing error. No outlier is dropped for disagreeing with the rest. It widens the ellipse instead.

@@ -3,6 +3,7 @@
 pub module
 
 import ./src/compass
+import ./src/ellipse
 import ./src/estimate
 import ./src/plane
 import ./src/screening { Rules }
@@ -15,6 +16,8 @@ pub type Sighting = screening.Sighting
 pub type Crossing = screening.Crossing
 pub type Leg = screening.Leg
 pub type Refusal = screening.Refusal
+pub type Ellipse = ellipse.Ellipse
+pub type BearingError = estimate.BearingError
 
 pub type Window = Duration where it >= 0s
 
@@ -22,10 +25,14 @@ pub type Window = Duration where it >= 0s
 pub data Settings {
   // A bearing that was taken longer than this before the fix is stale.
   window: Window,
+  // The standard deviation of one bearing, in tenths of a degree, as found on test collars.
+  bearing_error: BearingError,
 }
 
 pub type Fix {
   pub readonly position: EastNorth,
+  // The 95% error ellipse, which is centered on the position.
+  pub readonly ellipse: Ellipse,
   // The pairs that the fix was made from, in order of their indexes.
   pub readonly crossings: List<Crossing>,
   // The sightings and pairs that were left out.
@@ -49,8 +56,10 @@ pub fn locate(sightings: [Sighting], at: Moment, settings: Settings) -> Fix fail
   screened = screening.screen(sightings, Rules { at, window: settings.window })
   if screened.crossings.is_empty() { fail NoFix { refusals: screened.refusals } }
 
+  found = estimate.from_crossings(screened.crossings, settings.bearing_error)
   Fix {
-    position: estimate.position(screened.crossings),
+    position: found.position,
+    ellipse: found.ellipse,
     crossings: screened.crossings,
     refusals: screened.refusals,
   }

@@ -1,6 +1,6 @@
 import ./src/samples { aimed, animal, noon, turned }
 
-const settings = Settings { window: 10m }
+const settings = Settings { window: 10m, bearing_error: 20 }
 
 test "three true bearings fix the animal" {
   fix = locate([aimed(100, 800.0), aimed(1300, 2500.0), aimed(2500, 1200.0)], noon, settings)
@@ -38,7 +38,8 @@ test "a stale bearing changes nothing, wherever it points" (bearing: Bearing, er
   stale = turned(aimed(bearing.tenths, age: 11m), error)
   without = locate(good, noon, settings)
   fix = locate([stale, good[0], good[1], good[2]], noon, settings)
-  expect fix.position == without.position and fix.refusals == [:stale(0)]
+  expect fix.position == without.position and fix.ellipse == without.ellipse
+  expect fix.refusals == [:stale(0)]
 }
 
 test "the order of the sightings doesn't matter" {
@@ -46,7 +47,11 @@ test "the order of the sightings doesn't matter" {
   b = turned(aimed(1100, 2000.0), -25)
   c = turned(aimed(2300, 900.0), 10)
   other = locate(each([a, c, b], [b, a, c], [b, c, a], [c, a, b], [c, b, a]), noon, settings)
-  expect (other.position - locate([a, b, c], noon, settings).position).length() < 1e-6
+  fix = locate([a, b, c], noon, settings)
+  expect (other.position - fix.position).length() < 1e-6
+  expect other.ellipse.semi_major.is_near(fix.ellipse.semi_major, 1e-6)
+  expect other.ellipse.semi_minor.is_near(fix.ellipse.semi_minor, 1e-6)
+  expect other.ellipse.orientation == fix.ellipse.orientation
 }
 
 test "a failure gives its first reason" {

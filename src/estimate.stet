@@ -1,9 +1,10 @@
-// Works out a position from crossings. It's given nothing else, so what screening refused can't
-// sway the answer.
+// Works out a position and its error from crossings. It's given no other sightings, so what
+// screening refused can't sway the answer.
 //
 // The position is a weighted mean of the crossings. With these weights it equals the weighted
 // least-squares fit to the lines when no pair was refused. Fitting the lines directly would be
 // shorter, but would quietly bring each shallow pair back in.
+import ./ellipse { Ellipse }
 import ./plane { EastNorth, cross }
 import ./screening { Crossing, Leg }
 
@@ -16,10 +17,21 @@ type Line { station: EastNorth, direction: EastNorth, range: F64 }
 // The key is the sighting's index.
 type Lines = Map<Int, Line>
 
-pub fn position(crossings: [Crossing]) -> EastNorth {
+// The standard deviation of one bearing, in tenths of a degree.
+pub type BearingError = Int where it >= 1
+
+pub data Estimate { position: EastNorth, ellipse: Ellipse }
+
+pub fn from_crossings(crossings: [Crossing], bearing_error: BearingError) -> Estimate {
   require not crossings.is_empty()
 
-  mean_point(crossings, lines_of(crossings))
+  lines = lines_of(crossings)
+  position = mean_point(crossings, lines)
+
+  // A few bearings often agree by luck, so their scatter may widen the ellipse but never shrink it.
+  error = max((F64(bearing_error) / 10.0).to_radians(), scatter(lines, position))
+  shifts = sensitivities(crossings, lines).map(sensitivity => sensitivity * error)
+  Estimate { position, ellipse: ellipse.from_errors(shifts) }
 }
 
 // A line's range is the mean over its crossings, favoring the square ones. If each crossing used
@@ -68,4 +80,37 @@ fn mean_point(crossings: [Crossing], lines: Lines) -> EastNorth {
   }
 
   anchor + offsets / weights
+}
+
+// The bearing error, in radians, that's shown by how far the lines miss the position.
+fn scatter(lines: Lines, position: EastNorth) -> F64 {
+  // Two lines always meet, so they show nothing.
+  if lines.size <= 2 { return 0.0 }
+
+  var squares = 0.0
+  for _, line in lines {
+    squares += (cross(line.direction, position - line.station) / line.range).powi(2)
+  }
+
+  (squares / F64(lines.size - 2)).sqrt()
+}
+
+// For each line, how far the position moves for each radian that its bearing turns. Turning a line
+// slides each of its crossings along the other line, and the shallower the crossing, the further.
+fn sensitivities(crossings: [Crossing], lines: Lines) -> List<EastNorth> {
+  var slides = Map<Int, EastNorth>(), weights = 0.0
+  for crossing in crossings {
+    first = line_of(crossing.first, lines)
+    second = line_of(crossing.second, lines)
+    weight = weight_of(first, second)
+    slides.get_or_insert(crossing.first.index, zero) += slide(first, second) * weight
+    slides.get_or_insert(crossing.second.index, zero) += slide(second, first) * weight
+    weights += weight
+  }
+
+  slides.map((_, total) => total / weights)
+}
+
+fn slide(turning: Line, other: Line) -> EastNorth {
+  other.direction * (turning.range / cross(turning.direction, other.direction))
 }

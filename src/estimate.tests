@@ -1,8 +1,10 @@
+import random
 import ./samples { aimed, animal, noon, turned }
 import ./screening { Rules, Sighting, screen }
 
-fn crossings_of(sightings: [Sighting]) -> List<Crossing> {
-  screen(sightings, Rules { at: noon, window: 10m }).crossings
+// The bearings are said to be good to 2 degrees.
+fn estimate_of(sightings: [Sighting]) -> Estimate {
+  from_crossings(screen(sightings, Rules { at: noon, window: 10m }).crossings, 20)
 }
 
 // The textbook fit, by its normal equations: the point that's nearest to all the lines, where each
@@ -36,11 +38,64 @@ test "with no pair refused, the position is the least-squares fit" (start: u16, 
   ]
 
   // The two differ a little, since the code has to estimate the ranges.
-  expect (position(crossings_of(sightings)) - least_squares(sightings)).length() < 0.3
+  expect (estimate_of(sightings).position - least_squares(sightings)).length() < 0.3
 }
 
 test "a near station is trusted over a far one" {
   // The lines from the south pass about 3 m and 52 m east of the animal.
   sightings = [turned(aimed(0, 200.0), 10), turned(aimed(0, 3000.0), 10), aimed(900)]
-  expect (position(crossings_of(sightings)).east - animal.east).is_near(3.7, 0.05)
+  expect (estimate_of(sightings).position.east - animal.east).is_near(3.7, 0.05)
+}
+
+// Two degrees is 34.907 m at 1 km, and 95% of a normal scatter is within 2.4477 deviations.
+test "two square bearings give the ellipse that's worked out by hand" {
+  found = estimate_of([aimed(300, 1000.0), aimed(1200, 2000.0)]).ellipse
+  expect found.semi_major.is_near(170.88, 0.01) and found.semi_minor.is_near(85.44, 0.01)
+  expect found.orientation.tenths == 300
+}
+
+// The axes are 85.44 m divided by the square root of 2, and by the sine or cosine of half the
+// angle.
+test "a narrow crossing gives a long ellipse between its bearings" {
+  found = estimate_of([aimed(3100), aimed(3300)]).ellipse
+  expect found.semi_major.is_near(347.93, 0.01) and found.semi_minor.is_near(61.35, 0.01)
+  expect found.orientation.tenths == 1400
+}
+
+test "bearings that disagree widen the ellipse" {
+  agreeing = estimate_of([aimed(0), aimed(1200), aimed(2400)]).ellipse
+  expect agreeing.semi_major.is_near(69.76, 0.01)
+
+  // Each misses by 5 degrees, which with one line to spare shows an error of 8.66 degrees.
+  apart = estimate_of([0, 1200, 2400].map(tenths => turned(aimed(tenths), 50))).ellipse
+  expect (apart.semi_major / agreeing.semi_major).is_near(8.66 / 2.0, 0.1)
+}
+
+fn holds_animal(found: Estimate) -> Bool {
+  radians = (F64(found.ellipse.orientation.tenths) / 10.0).to_radians()
+  offset = animal - found.position
+  along = offset.east * radians.sin() + offset.north * radians.cos()
+  across = offset.east * radians.cos() - offset.north * radians.sin()
+  (along / found.ellipse.semi_major).hypot(across / found.ellipse.semi_minor) <= 1.0
+}
+
+test "the ellipse holds the animal about 95 times in 100" {
+  stations = each<List<Sighting>>(
+    [aimed(0), aimed(900)],
+    [aimed(200, 500.0), aimed(650, 1500.0)],
+    [aimed(0, 400.0), aimed(1100, 2500.0), aimed(2300)],
+    [aimed(0), aimed(1780, 700.0), aimed(800)],  // The first two are refused as a pair.
+    [aimed(0), aimed(50), aimed(700, 3000.0), aimed(1500), aimed(2000, 600.0), aimed(2900)],
+  )
+
+  var rng = random.new(1), hits = 0
+  for _ in 0..2000 {
+    noisy = stations.map(sighting => {
+      turned(sighting, (rng.normal() * 20.0).round().to_int() else panic("it's finite"))
+    })
+
+    if holds_animal(estimate_of(noisy)) { hits += 1 }
+  }
+
+  expect 1860 <= hits <= 1960
 }
