@@ -19,3 +19,4 @@
 - A sighting whose station isn't a finite position within a billion meters of the origin is refused.
 - Each sighting or pair is refused for one reason, and a pair that has a refused sighting in it isn't listed as well. A pair is only called shallow if nothing else is wrong with it.
 - Every sighting counts as independent of the others, and all have the same bearing error. No outlier is dropped for disagreeing with the rest. It widens the ellipse instead.
+- The opt-out uses all that its waiver names, even when there's better data in the same list.

@@ -16,6 +16,7 @@ pub type Sighting = screening.Sighting
 pub type Crossing = screening.Crossing
 pub type Leg = screening.Leg
 pub type Refusal = screening.Refusal
+pub type Waiver = screening.Waiver
 pub type Ellipse = ellipse.Ellipse
 pub type BearingError = estimate.BearingError
 
@@ -37,6 +38,8 @@ pub type Fix {
   pub readonly crossings: List<Crossing>,
   // The sightings and pairs that were left out.
   pub readonly refusals: List<Refusal>,
+  // The guards that were off when the fix was made, whether or not that let anything in.
+  pub readonly waiver: Waiver,
 }
 
 // No two sightings made a crossing that could be used.
@@ -53,14 +56,32 @@ NoFix is Shown {
 // Estimates where the animal was at the given time. It leaves out every bearing that's older than
 // the window, and every pair that crosses at less than 15 degrees.
 pub fn locate(sightings: [Sighting], at: Moment, settings: Settings) -> Fix fails NoFix {
-  screened = screening.screen(sightings, Rules { at, window: settings.window })
+  make_fix(sightings, Rules { at, window: settings.window }, settings.bearing_error)
+}
+
+// The opt-out, for a caller that has no better data. It's like locate, but accepts what the waiver
+// names. Everything else is still refused, such as lines that don't meet ahead of their stations.
+pub restricted fn locate_unguarded(
+  sightings: [Sighting],
+  at: Moment,
+  settings: Settings,
+  waiver: Waiver,
+) -> Fix fails NoFix {
+  weakens "The fix may be wildly wrong from a shallow crossing, or show where the animal used to be."
+
+  make_fix(sightings, Rules { at, window: settings.window, waiver }, settings.bearing_error)
+}
+
+fn make_fix(sightings: [Sighting], rules: Rules, bearing_error: BearingError) -> Fix {
+  screened = screening.screen(sightings, rules)
   if screened.crossings.is_empty() { fail NoFix { refusals: screened.refusals } }
 
-  found = estimate.from_crossings(screened.crossings, settings.bearing_error)
+  found = estimate.from_crossings(screened.crossings, bearing_error)
   Fix {
     position: found.position,
     ellipse: found.ellipse,
     crossings: screened.crossings,
     refusals: screened.refusals,
+    waiver: rules.waiver,
   }
 }

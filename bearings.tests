@@ -60,3 +60,59 @@ test "a failure gives its first reason" {
   expect "{NoFix { refusals: [:parallel(0, 1), :stale(2)] }}"
     == "no fix: sightings 0 and 1 are parallel (and 1 more)"
 }
+
+test "the opt-out accepts a shallow crossing, and the ellipse shows what it costs" {
+  sightings = [aimed(0), aimed(20)]
+  fix = locate_unguarded(sightings, noon, settings, :shallow)
+  expect (fix.position - animal).length() < 1e-6 and fix.waiver == :shallow
+  expect fix.ellipse.semi_major.is_near(3461.8, 0.1)
+  expect locate_unguarded(sightings, noon, settings, each(Waiver.nothing, :stale)) fails NoFix {
+    refusals: [:shallow(0, 1)],
+  }
+}
+
+test "the opt-out accepts a stale bearing" {
+  sightings = [aimed(0), aimed(900, age: 48h)]
+  fix = locate_unguarded(sightings, noon, settings, :stale)
+  expect (fix.position - animal).length() < 1e-6 and fix.waiver == :stale
+  expect locate_unguarded(sightings, noon, settings, each(Waiver.nothing, :shallow)) fails NoFix {
+    refusals: [:stale(1)],
+  }
+}
+
+test "the opt-out doesn't accept what can't give a position" {
+  sightings = [aimed(0), aimed(1800), turned(aimed(900), 1800), aimed(450, age: -1s)]
+  expect locate_unguarded(sightings, noon, settings, :shallow_and_stale) fails NoFix {
+    refusals: [:parallel(0, 1), :behind(0, 2), :behind(1, 2), :after_fix(3)],
+  }
+}
+
+fn is_well_formed(fix: Fix) -> Bool {
+  fix.position.length().is_finite()
+    and 0.0 < fix.ellipse.semi_minor <= fix.ellipse.semi_major < F64.infinity()
+    and fix.ellipse.orientation.tenths < 1800
+}
+
+test "any stations give a finite fix or none" (
+  taken: List<(EastNorth, Bearing)>,
+  bearing_error: BearingError,
+) {
+  sightings = taken.map(((station, bearing)) => Sighting { station, bearing, taken: noon })
+  fix = locate_unguarded(
+    sightings,
+    noon,
+    Settings { ..settings, bearing_error },
+    :shallow,
+  ) catch _ {
+    return
+  }
+
+  expect is_well_formed(fix)
+}
+
+test "the most extreme geometry gives a finite fix" {
+  extreme = Settings { ..settings, bearing_error: each(1, Int.max_value()) }
+  sightings = [aimed(0, each(0.01, 9e8)), aimed(each(1, 900, 1799), each(0.01, 9e8))]
+  fix = locate_unguarded(sightings, noon, extreme, :shallow)
+  expect is_well_formed(fix) and (fix.position - animal).length() < 0.001
+}

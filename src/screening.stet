@@ -35,8 +35,16 @@ pub Refusal is Shown {
   }
 }
 
+// Which of the two guards a caller gives up.
+pub table Waiver    | accepts_shallow: Bool | accepts_stale: Bool {
+  nothing           | false                 | false
+  shallow           | true                  | false
+  stale             | false                 | true
+  shallow_and_stale | true                  | true
+}
+
 // What a fix is held to.
-pub data Rules { at: Moment, window: Duration }
+pub data Rules { at: Moment, window: Duration, waiver: Waiver = :nothing }
 
 pub data Screened { crossings: List<Crossing>, refusals: List<Refusal> }
 
@@ -56,7 +64,7 @@ pub fn screen(sightings: [Sighting], rules: Rules) -> Screened {
 
     for j in i + 1..sightings.size {
       if rules.refusal(j, sightings[j]) is not none { continue }
-      match judge_pair(sightings, i, j) {
+      match judge_pair(sightings, i, j, rules.waiver) {
         :used(crossing) => crossings.push(crossing)
         :refused(refusal) => refusals.push(refusal)
       }
@@ -69,21 +77,21 @@ pub fn screen(sightings: [Sighting], rules: Rules) -> Screened {
 fn Rules.refusal(self, index: Size, sighting: Sighting) -> Refusal? {
   if not sighting.station.is_on_grid() { return :off_grid(index) }
   if sighting.taken > @at { return :after_fix(index) }
-  if @at - sighting.taken > @window { return :stale(index) }
+  if @at - sighting.taken > @window and not @waiver.accepts_stale { return :stale(index) }
   none
 }
 
 type Verdict = used(Crossing) | refused(Refusal)
 
 // The angle is tested last, so that a pair is only called shallow if nothing else is wrong with it.
-fn judge_pair(sightings: [Sighting], i: Size, j: Size) -> Verdict {
+fn judge_pair(sightings: [Sighting], i: Size, j: Size, waiver: Waiver) -> Verdict {
   first = sightings[i]
   second = sightings[j]
   angle = first.bearing.crossing_angle(second.bearing)
   meeting = plane.meet(first.station, first.bearing, second.station, second.bearing)
     else return :refused(if angle == 0 { :parallel(i, j) } else { :behind(i, j) })
 
-  if angle < least_crossing_angle { return :refused(:shallow(i, j)) }
+  if angle < least_crossing_angle and not waiver.accepts_shallow { return :refused(:shallow(i, j)) }
 
   :used(Crossing {
     first: Leg { index: i, sighting: first, range: meeting.first_range },
@@ -96,11 +104,15 @@ fn judge_pair(sightings: [Sighting], i: Size, j: Size) -> Verdict {
 // The claims are written in these terms, which take their numbers from SPEC.md and not the code.
 
 pub spec fn is_usable(sighting: Sighting, rules: Rules) -> Bool {
+  age = rules.at.micros() - sighting.taken.micros()
   sighting.station.is_on_grid()
-    and 0 <= rules.at.micros() - sighting.taken.micros() <= rules.window.micros()
+    and age >= 0
+    and (age <= rules.window.micros() or rules.waiver is :stale | :shallow_and_stale)
 }
 
-pub spec fn is_wide(a: Sighting, b: Sighting) -> Bool { a.bearing.crossing_angle(b.bearing) >= 150 }
+pub spec fn is_wide_enough(a: Sighting, b: Sighting, rules: Rules) -> Bool {
+  a.bearing.crossing_angle(b.bearing) >= 150 or rules.waiver is :shallow | :shallow_and_stale
+}
 
 // The crossing is of two of the caller's own sightings, and breaks no rule.
 pub spec fn is_sound(crossing: Crossing, sightings: [Sighting], rules: Rules) -> Bool {
@@ -111,7 +123,7 @@ pub spec fn is_sound(crossing: Crossing, sightings: [Sighting], rules: Rules) ->
     and identical(second.sighting, sightings[second.index])
     and is_usable(first.sighting, rules)
     and is_usable(second.sighting, rules)
-    and is_wide(first.sighting, second.sighting)
+    and is_wide_enough(first.sighting, second.sighting, rules)
     and crossing.angle == first.sighting.bearing.crossing_angle(second.sighting.bearing)
     and first.range > 0.0
     and second.range > 0.0
@@ -147,7 +159,7 @@ pub spec fn is_pair_accounted_for(
     true
   } else if plane.meet(a.station, a.bearing, b.station, b.bearing) is none {
     screened.refusals.has(:parallel(i, j)) or screened.refusals.has(:behind(i, j))
-  } else if not is_wide(a, b) {
+  } else if not is_wide_enough(a, b, rules) {
     screened.refusals.has(:shallow(i, j))
   } else {
     any crossing in screened.crossings { crossing.first.index == i and crossing.second.index == j }

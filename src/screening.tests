@@ -60,7 +60,9 @@ type Minutes = Int where -2 <= it <= 13
 data Plan { bearing: Bearing, age: Minutes, is_backward: Bool }
 
 // The model goes by how each sighting was laid out, and works out no geometry.
-test "it agrees with a plain model of the rules" (plans: List<Plan>) {
+test "it agrees with a plain model of the rules" (plans: List<Plan>, waiver: Waiver) {
+  oldest = if waiver is :stale | :shallow_and_stale { 13 } else { 10 }
+  takes_shallow = waiver is :shallow | :shallow_and_stale
   sightings = plans.map(plan => {
     turned(aimed(plan.bearing.tenths, age: plan.age * 1m), if plan.is_backward { 1800 } else { 0 })
   })
@@ -68,15 +70,15 @@ test "it agrees with a plain model of the rules" (plans: List<Plan>) {
   var used = List<(Int, Int)>(), refused = List<Refusal>()
   for i, a in plans {
     if a.age < 0 { refused.push(:after_fix(i)) }
-    if a.age > 10 { refused.push(:stale(i)) }
+    if a.age > oldest { refused.push(:stale(i)) }
     for j, b in plans {
-      if j <= i or not (0 <= a.age <= 10 and 0 <= b.age <= 10) { continue }
+      if j <= i or not (0 <= a.age <= oldest and 0 <= b.age <= oldest) { continue }
       apart = (a.bearing.tenths - b.bearing.tenths).abs()
       if apart == 0 or apart == 1800 {
         refused.push(:parallel(i, j))
       } else if a.is_backward or b.is_backward {
         refused.push(:behind(i, j))
-      } else if 150 <= apart <= 1650 or 1950 <= apart <= 3450 {
+      } else if takes_shallow or 150 <= apart <= 1650 or 1950 <= apart <= 3450 {
         used.push((i, j))
       } else {
         refused.push(:shallow(i, j))
@@ -84,7 +86,7 @@ test "it agrees with a plain model of the rules" (plans: List<Plan>) {
     }
   }
 
-  screened = screen(sightings, rules)
+  screened = screen(sightings, Rules { ..rules, waiver })
   expect pairs(screened) == used and screened.refusals == refused
 }
 
