@@ -56,6 +56,21 @@ NoFix is Shown {
 // Estimates where the animal was at the given time. It leaves out every bearing that's older than
 // the window, and every pair that crosses at less than 15 degrees.
 pub fn locate(sightings: [Sighting], at: Moment, settings: Settings) -> Fix fails NoFix {
+  claim if succeeds {
+    every crossing in result.crossings {
+      first = sightings[crossing.first.index]
+      second = sightings[crossing.second.index]
+      first.bearing.crossing_angle(second.bearing) >= 150
+        and 0s <= at - first.taken <= settings.window
+        and 0s <= at - second.taken <= settings.window
+    }
+  }
+
+  spec rules = Rules { at, window: settings.window, waiver: :nothing }
+  claim fails == screening.screen(sightings, rules).crossings.is_empty()
+  claim if fails NoFix { refusals } { refusals == screening.screen(sightings, rules).refusals }
+  claim if succeeds { follows(result, sightings, rules, settings.bearing_error) }
+
   make_fix(sightings, Rules { at, window: settings.window }, settings.bearing_error)
 }
 
@@ -68,6 +83,11 @@ pub restricted fn locate_unguarded(
   waiver: Waiver,
 ) -> Fix fails NoFix {
   weakens "The fix may be wildly wrong from a shallow crossing, or show where the animal used to be."
+
+  spec rules = Rules { at, window: settings.window, waiver }
+  claim fails == screening.screen(sightings, rules).crossings.is_empty()
+  claim if fails NoFix { refusals } { refusals == screening.screen(sightings, rules).refusals }
+  claim if succeeds { follows(result, sightings, rules, settings.bearing_error) }
 
   make_fix(sightings, Rules { at, window: settings.window, waiver }, settings.bearing_error)
 }
@@ -84,4 +104,21 @@ fn make_fix(sightings: [Sighting], rules: Rules, bearing_error: BearingError) ->
     refusals: screened.refusals,
     waiver: rules.waiver,
   }
+}
+
+// The fix lists all that screening found, and its position and ellipse come from its listed
+// crossings alone.
+spec fn follows(
+  fix: Fix,
+  sightings: [Sighting],
+  rules: Rules,
+  bearing_error: BearingError,
+) -> Bool {
+  screened = screening.screen(sightings, rules)
+  identical(fix.crossings, screened.crossings)
+    and fix.refusals == screened.refusals
+    and fix.waiver == rules.waiver
+    and not fix.crossings.is_empty()
+    and identical(fix.position, estimate.from_crossings(fix.crossings, bearing_error).position)
+    and identical(fix.ellipse, estimate.from_crossings(fix.crossings, bearing_error).ellipse)
 }

@@ -114,6 +114,10 @@ pub spec fn is_wide_enough(a: Sighting, b: Sighting, rules: Rules) -> Bool {
   a.bearing.crossing_angle(b.bearing) >= 150 or rules.waiver is :shallow | :shallow_and_stale
 }
 
+spec fn meeting_of(a: Sighting, b: Sighting) -> plane.Meeting? {
+  plane.meet(a.station, a.bearing, b.station, b.bearing)
+}
+
 // The crossing is of two of the caller's own sightings, and breaks no rule.
 pub spec fn is_sound(crossing: Crossing, sightings: [Sighting], rules: Rules) -> Bool {
   first = crossing.first
@@ -125,6 +129,8 @@ pub spec fn is_sound(crossing: Crossing, sightings: [Sighting], rules: Rules) ->
     and is_usable(second.sighting, rules)
     and is_wide_enough(first.sighting, second.sighting, rules)
     and crossing.angle == first.sighting.bearing.crossing_angle(second.sighting.bearing)
+    and meeting_of(first.sighting, second.sighting) is some(meeting)
+    and identical(crossing.point, meeting.point)
     and first.range > 0.0
     and second.range > 0.0
 }
@@ -157,7 +163,7 @@ pub spec fn is_pair_accounted_for(
   b = sightings[j]
   if not is_usable(b, rules) {
     true
-  } else if plane.meet(a.station, a.bearing, b.station, b.bearing) is none {
+  } else if meeting_of(a, b) is none {
     screened.refusals.has(:parallel(i, j)) or screened.refusals.has(:behind(i, j))
   } else if not is_wide_enough(a, b, rules) {
     screened.refusals.has(:shallow(i, j))
