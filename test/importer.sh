@@ -9,6 +9,7 @@ cd "$project"
 mkdir src
 head -n 1 "$package/package.stet" > package.stet
 stet add "$package" wildlife/bearings
+cp package.stet unlimited
 
 # Shows the last command's output, and fails the script.
 fail() {
@@ -30,10 +31,27 @@ expect_stopped() {
   [ $status = 101 ] && grep -q '^stopped: Where' output || fail "the bad $1 wasn't stopped"
 }
 
+# Expects the compiler to refuse the project with the error code $1, in words that include $2.
+expect_refused() {
+  if stet check > output 2>&1; then fail "the program should have been refused"; fi
+  grep "error: $1:" output | grep -qF "$2" || fail "it should have been refused with $1, for $2"
+}
+
+# Makes $1 the project's only limit. It has to be a line that README.md gives.
+limit_to() {
+  grep -qF "\`$1\`" "$package/README.md" || fail "README.md doesn't give the line '$1'"
+  { cat unlimited; printf '\nlimits src/main.stet\n  %s\n' "$1"; } > package.stet
+}
+
 echo "The example in README.md prints what its comment says."
 sed -n '/^```stet$/,/^```$/p' "$package/README.md" | grep -v '^```' > src/main.stet
 promised=$(sed -n 's|.*// This prints "\(.*\)"\.$|\1|p' src/main.stet)
 expect_printed "${promised:?the example should say what it prints}"
+
+echo "It still does when opt-outs are banned."
+limit_to "nobody may use other opt-outs"
+expect_printed "$promised"
+cp unlimited package.stet
 
 echo "Window.of and BearingError.of take just the valid settings."
 cat > src/main.stet <<'END'
@@ -74,3 +92,75 @@ fn main() {
 END
 expect_stopped window
 expect_stopped error
+
+echo "The opt-out needs no grant, and can be banned."
+cat > src/rough.stet <<'END'
+import wildlife/bearings { Settings }
+
+pub fn report() -> Text {
+  settings = Settings { window: 10m, bearing_error: 20 }
+  fix = bearings.locate_unguarded([], Moment.epoch(), settings, :stale) catch e { return "{e}" }
+  "{fix.position}"
+}
+END
+cat > src/main.stet <<'END'
+import ./rough
+
+fn main() { Console.print(rough.report()) }
+END
+expect_printed "no fix: it takes at least two sightings"
+limit_to "nobody may use other opt-outs"
+expect_refused over-limits locate_unguarded
+
+echo "It can be kept to one module."
+limit_to "only src/rough may use wildlife/bearings.locate_unguarded"
+expect_printed "no fix: it takes at least two sightings"
+cp src/rough.stet src/other.stet
+cat > src/main.stet <<'END'
+import ./other
+import ./rough
+
+fn main() { Console.print(rough.report() + other.report()) }
+END
+expect_refused over-limits "./src/other uses wildlife/bearings.locate_unguarded"
+rm src/rough.stet src/other.stet
+cp unlimited package.stet
+
+# The limits above rest on the `weakens` clause, and this rests on `restricted`.
+echo "A function that lists what it uses has to name the opt-out."
+cat > src/main.stet <<'END'
+import wildlife/bearings { Fix, Settings }
+
+pub fn rough(settings: Settings) -> Fix uses nothing {
+  bearings.locate_unguarded([], Moment.epoch(), settings, :stale)
+}
+
+fn main() {}
+END
+expect_refused missing-uses locate_unguarded
+
+echo "There's no unmarked way to a waiver."
+cat > src/main.stet <<'END'
+import wildlife/bearings/src/screening
+
+fn main() {}
+END
+expect_refused unknown-module "isn't public"
+cat > src/main.stet <<'END'
+import wildlife/bearings { Settings }
+
+fn main() { _ = bearings.make_fix([], Clock.now(), Settings { window: 10m, bearing_error: 20 }) }
+END
+expect_refused not-public make_fix
+
+echo "A fix can't be altered, as to hide its waiver."
+for field in position ellipse crossings refusals waiver; do
+  cat > src/main.stet <<END
+import wildlife/bearings { Fix }
+
+pub fn alter(edit fix: Fix, other: Fix) { fix.$field = other.$field }
+
+fn main() {}
+END
+  expect_refused private-field Fix
+done
