@@ -34,6 +34,32 @@ test "lines that cross at a station don't meet, however they round" {
   }
 }
 
+test "a crossing counts from a millimeter ahead of either station" {
+  far = each(1.0, 1000.0)
+  for tenths in 0..3600 {
+    a = Bearing.wrap(tenths)
+    b = a.adjusted(700)
+    there = origin - EastNorth.toward(b) * far
+    for (range, meets) in [(-0.001001, false), (0.000999, false), (0.001001, true)] {
+      here = origin - EastNorth.toward(a) * range
+      expect (meet(here, a, there, b) is not none) == meets
+      expect (meet(there, b, here, a) is not none) == meets
+    }
+  }
+}
+
+// Rounding is at its worst here, so this is what the millimeter has to allow for.
+test "a line from across the whole grid doesn't meet another at its station" {
+  (tenths, east, north) =
+    each((450, 1e9, 1e9), (1350, 1e9, -1e9), (2250, -1e9, -1e9), (3150, -1e9, 1e9))
+
+  corner = EastNorth { east, north }
+  for other in 0..3600 {
+    expect meet(origin - corner, Bearing.wrap(tenths), corner, Bearing.wrap(other)) is none
+    expect meet(corner, Bearing.wrap(other), origin - corner, Bearing.wrap(tenths)) is none
+  }
+}
+
 // The difference in degrees between a bearing and the true direction from a station to a point.
 fn miss(station: EastNorth, bearing: Bearing, point: EastNorth) -> F64 {
   degrees = (point.east - station.east).atan2(point.north - station.north).to_degrees()
@@ -62,7 +88,7 @@ test "bearings on an animal meet at the animal" (a: Bearing, b: Bearing, to_a: R
 }
 
 test "a coordinate that can't be worked with is off the grid" {
-  bad = each(F64.nan(), F64.infinity(), -1.1e9)
+  bad = each(F64.nan(), F64.infinity(), -1.1e9, 1_000_000_000.001, -1_000_000_000.001)
   expect not EastNorth { east: bad, north: 0.0 }.is_on_grid()
   expect not EastNorth { east: 0.0, north: bad }.is_on_grid()
   expect EastNorth { east: 1e9, north: -1e9 }.is_on_grid()
