@@ -2,10 +2,16 @@ import random
 import ./samples { aimed, animal, noon, turned }
 import ./screening { Rules, Sighting, screen }
 
-// The bearings are said to be good to 2 degrees.
-fn estimate_of(sightings: [Sighting]) -> Estimate {
-  from_crossings(screen(sightings, Rules { at: noon, window: 10m }).crossings, 20)
+// Unless a test says otherwise, the bearings are said to be good to 2 degrees.
+fn estimate_of(sightings: [Sighting], bearing_error: BearingError = 20) -> Estimate {
+  from_crossings(screen(sightings, Rules { at: noon, window: 10m }).crossings, bearing_error)
 }
+
+fn radians_of(tenths: Int) -> F64 { (F64(tenths) / 10.0).to_radians() }
+
+// 95% of a normal scatter in a plane is within this many standard deviations, by a chi-square
+// table.
+const table_deviations = 5.991464547.sqrt()
 
 // The textbook fit, by its normal equations: the point that's nearest to all the lines, where each
 // line's distance is divided by its station's true range.
@@ -71,12 +77,61 @@ test "bearings that disagree widen the ellipse" {
   expect (apart.semi_major / agreeing.semi_major).is_near(8.66 / 2.0, 0.1)
 }
 
+test "the ellipse is in proportion to the bearing error, however large" (error: BearingError) {
+  sightings = each<List<Sighting>>(
+    [aimed(300), aimed(1200, 2000.0)],
+    [aimed(0, 400.0), aimed(1100, 2500.0), aimed(2300), aimed(2350)],
+  )
+
+  least = estimate_of(sightings, 1)
+  for tenths in [error, 31, 50, 100, 450, 3600, Int.max_value()] {
+    found = estimate_of(sightings, tenths)
+    expect (found.ellipse.semi_major / F64(tenths)).is_near(least.ellipse.semi_major, 1e-9)
+    expect (found.ellipse.semi_minor / F64(tenths)).is_near(least.ellipse.semi_minor, 1e-9)
+    expect found.ellipse.orientation == least.ellipse.orientation
+    expect found.position == least.position
+  }
+}
+
+// The stations stand evenly on a ring, and every antenna is turned the same way. So the lines touch
+// a small circle around the animal, and the ellipse is a circle that can be worked out by hand.
+test "any number of bearings that disagree widen the ellipse, and never shrink it" {
+  count = each(3, 4, 5, 6, 9, 16, 60)
+  slip = each(0, 5, -30, 60)
+  bearing_error = each(1, 20, 80)
+  sightings = List.filled_by(count, i => turned(aimed(i * 3600 / count), slip))
+
+  range = 1000.0 * radians_of(slip).cos()
+  stated_miss = range * radians_of(bearing_error)
+  shown_miss = 1000.0 * radians_of(slip.abs()).sin() * (F64(count) / F64(count - 2)).sqrt()
+  radius = table_deviations * max(stated_miss, shown_miss) * (2.0 / F64(count)).sqrt()
+
+  found = estimate_of(sightings, bearing_error)
+  expect (found.position - animal).length() < 1e-6
+  expect found.ellipse.semi_major.is_near(radius, 1e-6)
+  expect found.ellipse.semi_minor.is_near(radius, 1e-6)
+}
+
 fn holds_animal(found: Estimate) -> Bool {
   radians = (F64(found.ellipse.orientation.tenths) / 10.0).to_radians()
   offset = animal - found.position
   along = offset.east * radians.sin() + offset.north * radians.cos()
   across = offset.east * radians.cos() - offset.north * radians.sin()
   (along / found.ellipse.semi_major).hypot(across / found.ellipse.semi_minor) <= 1.0
+}
+
+// How many of 2,000 ellipses hold the animal, when the bearings are as noisy as they're said to be.
+fn hits(stations: [Sighting], error: BearingError) -> Int {
+  var rng = random.new(1), total = 0
+  for _ in 0..2000 {
+    noisy = stations.map(sighting => {
+      turned(sighting, (rng.normal() * F64(error)).round().to_int() else panic("it's finite"))
+    })
+
+    if holds_animal(estimate_of(noisy, error)) { total += 1 }
+  }
+
+  total
 }
 
 test "the ellipse holds the animal about 95 times in 100" {
@@ -88,14 +143,18 @@ test "the ellipse holds the animal about 95 times in 100" {
     [aimed(0), aimed(50), aimed(700, 3000.0), aimed(1500), aimed(2000, 600.0), aimed(2900)],
   )
 
-  var rng = random.new(1), hits = 0
-  for _ in 0..2000 {
-    noisy = stations.map(sighting => {
-      turned(sighting, (rng.normal() * 20.0).round().to_int() else panic("it's finite"))
-    })
+  expect 1860 <= hits(stations, 20) <= 1960
+}
 
-    if holds_animal(estimate_of(noisy)) { hits += 1 }
-  }
+// The ellipse is a linear approximation, so it falls a little short as the errors grow.
+test "with a hand-held antenna's errors, it holds the animal at least 90 times in 100" {
+  stations = each<List<Sighting>>(
+    [aimed(0), aimed(900)],
+    [aimed(0, 400.0), aimed(1100, 2500.0), aimed(2300)],
+    [aimed(0), aimed(1780, 700.0), aimed(800)],
+    [aimed(0), aimed(50), aimed(700, 3000.0), aimed(1500), aimed(2000, 600.0), aimed(2900)],
+  )
 
-  expect 1860 <= hits <= 1960
+  error = each(50, 100)
+  expect 1800 <= hits(stations, error) <= 1960
 }
