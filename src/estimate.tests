@@ -1,4 +1,5 @@
 import random
+import ./compass { Bearing }
 import ./samples { aimed, animal, noon, turned }
 import ./screening { Rules, Sighting, screen }
 
@@ -97,7 +98,9 @@ test "the ellipse is in proportion to the bearing error, however large" (error: 
 // a small circle around the animal, and the ellipse is a circle that can be worked out by hand.
 test "any number of bearings that disagree widen the ellipse, and never shrink it" {
   count = each(3, 4, 5, 6, 9, 16, 60)
-  slip = each(0, 5, -30, 60)
+
+  // With more stations, so wild a slip would put some crossings behind them.
+  slip = if count <= 4 { each(0, 5, -30, 60, 250) } else { each(0, 5, -30, 60) }
   bearing_error = each(1, 20, 80)
   sightings = List.filled_by(count, i => turned(aimed(i * 3600 / count), slip))
 
@@ -112,12 +115,51 @@ test "any number of bearings that disagree widen the ellipse, and never shrink i
   expect found.ellipse.semi_minor.is_near(radius, 1e-6)
 }
 
+// It's turned clockwise about the animal, scaled, and moved so that the animal is at the origin.
+fn redrawn(point: EastNorth, turn: Bearing, scale: F64) -> EastNorth {
+  offset = (point - animal) * scale
+  EastNorth.toward(turn) * offset.north + EastNorth.toward(turn.adjusted(900)) * offset.east
+}
+
+test "the fix is the same on a map that's moved, turned and scaled" (turn: Bearing) {
+  scale = each(1e-4, 1.0, 1e5)
+  sightings = [
+    turned(aimed(0, 300.0), 70),
+    turned(aimed(80, 2500.0), -15),
+    turned(aimed(1100, 2000.0), -45),
+    turned(aimed(2300, 900.0), 60),
+  ]
+
+  before = estimate_of(sightings)
+  after = estimate_of(sightings.map(sighting => Sighting {
+    ..turned(sighting, turn.tenths),
+    station: redrawn(sighting.station, turn, scale),
+  }))
+
+  expect (after.position - redrawn(before.position, turn, scale)).length() < 1e-6 * scale
+  expect (after.ellipse.semi_major / scale).is_near(before.ellipse.semi_major, 1e-6)
+  expect (after.ellipse.semi_minor / scale).is_near(before.ellipse.semi_minor, 1e-6)
+  expect after.ellipse.orientation.tenths
+    == (before.ellipse.orientation.tenths + turn.tenths) % 1800
+}
+
 fn holds_animal(found: Estimate) -> Bool {
   radians = (F64(found.ellipse.orientation.tenths) / 10.0).to_radians()
   offset = animal - found.position
   along = offset.east * radians.sin() + offset.north * radians.cos()
   across = offset.east * radians.cos() - offset.north * radians.sin()
   (along / found.ellipse.semi_major).hypot(across / found.ellipse.semi_minor) <= 1.0
+}
+
+test "one wild bearing, as from an echo, widens the ellipse enough to hold the animal" {
+  good = [aimed(0), aimed(700, 1500.0), aimed(1400, 800.0), aimed(2200, 1200.0), aimed(2900)]
+  var sightings = copy good
+  wild = each(0..5)
+  sightings[wild] = turned(good[wild], each(-300, -150, 150, 300))
+
+  found = estimate_of(sightings)
+  expect found.ellipse.semi_major > 2.0 * estimate_of(good).ellipse.semi_major
+  expect holds_animal(found)
 }
 
 // How many of 2,000 ellipses hold the animal, when the bearings are as noisy as they're said to be.

@@ -60,6 +60,13 @@ test "a line from across the whole grid doesn't meet another at its station" {
   }
 }
 
+test "lines meet however far away that is" {
+  // A tenth of a degree is 1 in 572.957.
+  meeting = meet(origin, Bearing.wrap(0), EastNorth { east: 1e9, north: 0.0 }, Bearing.wrap(-1))
+    else panic("they meet")
+  expect meeting.point.east == 0.0 and meeting.point.north.is_near(572.957e9, 1e6)
+}
+
 // The difference in degrees between a bearing and the true direction from a station to a point.
 fn miss(station: EastNorth, bearing: Bearing, point: EastNorth) -> F64 {
   degrees = (point.east - station.east).atan2(point.north - station.north).to_degrees()
