@@ -93,6 +93,14 @@ END
 expect_stopped window
 expect_stopped error
 
+echo "The caller has to state the window."
+cat > src/main.stet <<'END'
+import wildlife/bearings { Settings }
+
+fn main() { _ = bearings.locate([], Clock.now(), Settings { bearing_error: 20 }) }
+END
+expect_refused missing-field Settings
+
 echo "The opt-out needs no grant, and can be banned."
 cat > src/rough.stet <<'END'
 import wildlife/bearings { Settings }
