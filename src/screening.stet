@@ -51,9 +51,15 @@ pub data Screened { crossings: List<Crossing>, refusals: List<Refusal> }
 // A pair that has a refused sighting in it gets no refusal of its own.
 pub fn screen(sightings: [Sighting], rules: Rules) -> Screened {
   claim every crossing in result.crossings { is_sound(crossing, sightings, rules) }
+  claim every refusal in result.refusals { is_justified(refusal, sightings, rules) }
 
   // Every good pair is used, and whatever isn't used is reported.
   claim every i in 0..sightings.size { is_accounted_for(result, sightings, rules, i) }
+
+  // Nothing is both used and refused.
+  claim every crossing in result.crossings {
+    every refusal in result.refusals { not rules_out(refusal, crossing) }
+  }
 
   var crossings = List<Crossing>(), refusals = List<Refusal>()
   for i, sighting in sightings {
@@ -103,11 +109,18 @@ fn judge_pair(sightings: [Sighting], i: Size, j: Size, waiver: Waiver) -> Verdic
 
 // The claims are written in these terms, which take their numbers from SPEC.md and not the code.
 
+spec fn age_of(sighting: Sighting, rules: Rules) -> Int {
+  rules.at.micros() - sighting.taken.micros()
+}
+
+spec fn is_fresh_enough(sighting: Sighting, rules: Rules) -> Bool {
+  age_of(sighting, rules) <= rules.window.micros() or rules.waiver is :stale | :shallow_and_stale
+}
+
 pub spec fn is_usable(sighting: Sighting, rules: Rules) -> Bool {
-  age = rules.at.micros() - sighting.taken.micros()
   sighting.station.is_on_grid()
-    and age >= 0
-    and (age <= rules.window.micros() or rules.waiver is :stale | :shallow_and_stale)
+    and age_of(sighting, rules) >= 0
+    and is_fresh_enough(sighting, rules)
 }
 
 pub spec fn is_wide_enough(a: Sighting, b: Sighting, rules: Rules) -> Bool {
@@ -131,8 +144,49 @@ pub spec fn is_sound(crossing: Crossing, sightings: [Sighting], rules: Rules) ->
     and crossing.angle == first.sighting.bearing.crossing_angle(second.sighting.bearing)
     and meeting_of(first.sighting, second.sighting) is some(meeting)
     and identical(crossing.point, meeting.point)
-    and first.range > 0.0
-    and second.range > 0.0
+    and identical(first.range, meeting.first_range)
+    and identical(second.range, meeting.second_range)
+    and first.range >= 0.001
+    and second.range >= 0.001
+}
+
+// The reason is true of what it names. No two reasons are true of the same sighting or pair, and
+// none is true of a pair that has a refused sighting in it.
+pub spec fn is_justified(refusal: Refusal, sightings: [Sighting], rules: Rules) -> Bool {
+  (i, j) = subject_of(refusal)
+  if not (0 <= i <= j < sightings.size) { return false }
+  a = sightings[i]
+  b = sightings[j]
+  is_usable_pair = i < j and is_usable(a, rules) and is_usable(b, rules)
+  is_parallel = a.bearing.crossing_angle(b.bearing) == 0
+  match refusal {
+    :off_grid(_) => not a.station.is_on_grid()
+    :after_fix(_) => a.station.is_on_grid() and age_of(a, rules) < 0
+    :stale(_) => a.station.is_on_grid() and age_of(a, rules) >= 0 and not is_fresh_enough(a, rules)
+    :parallel(_, _) => is_usable_pair and is_parallel
+    :behind(_, _) => is_usable_pair and not is_parallel and meeting_of(a, b) is none
+    :shallow(_, _) => is_usable_pair
+      and not is_parallel
+      and meeting_of(a, b) is not none
+      and not is_wide_enough(a, b, rules)
+  }
+}
+
+// The indexes that a refusal names. For a single sighting, they're the same.
+spec fn subject_of(refusal: Refusal) -> (Int, Int) {
+  match refusal {
+    :off_grid(i) | :after_fix(i) | :stale(i) => (i, i)
+    :parallel(i, j) | :behind(i, j) | :shallow(i, j) => (i, j)
+  }
+}
+
+spec fn pair_of(crossing: Crossing) -> (Int, Int) { (crossing.first.index, crossing.second.index) }
+
+// The refusal is of the crossing's pair, or of one of its sightings.
+spec fn rules_out(refusal: Refusal, crossing: Crossing) -> Bool {
+  (i, j) = pair_of(crossing)
+  subject = subject_of(refusal)
+  subject == (i, j) or subject == (i, i) or subject == (j, j)
 }
 
 pub spec fn is_accounted_for(
