@@ -56,6 +56,9 @@ pub fn screen(sightings: [Sighting], rules: Rules) -> Screened {
   // Every good pair is used, and whatever isn't used is reported.
   claim every i in 0..sightings.size { is_accounted_for(result, sightings, rules, i) }
 
+  // Both lists are in order of their indexes, and neither names anything twice.
+  claim is_in_order(result.crossings, result.refusals)
+
   // Nothing is both used and refused.
   claim every crossing in result.crossings {
     every refusal in result.refusals { not rules_out(refusal, crossing) }
@@ -63,12 +66,16 @@ pub fn screen(sightings: [Sighting], rules: Rules) -> Screened {
 
   var crossings = List<Crossing>(), refusals = List<Refusal>()
   for i, sighting in sightings {
+    invariant is_in_order(crossings, refusals) and is_all_before(crossings, refusals, (i, i))
+
     if rules.refusal(i, sighting) is some(refusal) {
       refusals.push(refusal)
       continue
     }
 
     for j in i + 1..sightings.size {
+      invariant is_in_order(crossings, refusals) and is_all_before(crossings, refusals, (i, j))
+
       if rules.refusal(j, sightings[j]) is not none { continue }
       match judge_pair(sightings, i, j, rules.waiver) {
         :used(crossing) => crossings.push(crossing)
@@ -181,6 +188,24 @@ spec fn subject_of(refusal: Refusal) -> (Int, Int) {
 }
 
 spec fn pair_of(crossing: Crossing) -> (Int, Int) { (crossing.first.index, crossing.second.index) }
+
+// The order is strict, so no two entries of a list have the same indexes.
+spec fn is_in_order(crossings: [Crossing], refusals: [Refusal]) -> Bool {
+  crossings_rise = every k, crossing in crossings {
+    every earlier in 0..k { pair_of(crossings[earlier]) < pair_of(crossing) }
+  }
+
+  refusals_rise = every k, refusal in refusals {
+    every earlier in 0..k { subject_of(refusals[earlier]) < subject_of(refusal) }
+  }
+
+  crossings_rise and refusals_rise
+}
+
+spec fn is_all_before(crossings: [Crossing], refusals: [Refusal], next: (Int, Int)) -> Bool {
+  crossings.all(crossing => pair_of(crossing) < next)
+    and refusals.all(refusal => subject_of(refusal) < next)
+}
 
 // The refusal is of the crossing's pair, or of one of its sightings.
 spec fn rules_out(refusal: Refusal, crossing: Crossing) -> Bool {
