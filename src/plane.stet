@@ -23,6 +23,8 @@ pub fn EastNorth.length(self) -> F64 { @east.hypot(@north) }
 
 // False for a coordinate that's NaN, infinite or more than a billion meters from the origin.
 pub fn EastNorth.is_on_grid(self) -> Bool {
+  claim result == (-1e9 <= @east <= 1e9 and -1e9 <= @north <= 1e9)
+
   @east.abs() <= largest_coordinate and @north.abs() <= largest_coordinate
 }
 
@@ -42,6 +44,10 @@ pub fn meet(
   claim if result is some(meeting) {
     meeting.first_range >= 0.001 and meeting.second_range >= 0.001
   }
+
+  // Parallel lines never meet, and nor do two that start at one station.
+  claim if (first_bearing.tenths - second_bearing.tenths) % 1800 == 0 { result is none }
+  claim if first_station == second_station { result is none }
 
   // This is asked of the whole tenths, since the sine for opposite bearings isn't exactly 0.
   if first_bearing.crossing_angle(second_bearing) == 0 { return none }

@@ -50,6 +50,7 @@ pub data Screened { crossings: List<Crossing>, refusals: List<Refusal> }
 
 // A pair that has a refused sighting in it gets no refusal of its own.
 pub fn screen(sightings: [Sighting], rules: Rules) -> Screened {
+  claim never panics
   claim every crossing in result.crossings { is_sound(crossing, sightings, rules) }
   claim every refusal in result.refusals { is_justified(refusal, sightings, rules) }
 
