@@ -41,6 +41,16 @@ pub type Fix {
   // The guards that were off when the fix was made, whether or not that let anything in.
   pub readonly waiver: Waiver,
 }
+  // Whichever function makes a fix, it rests on two places at least, and can't hide a shallow
+  // crossing behind a waiver that doesn't name one.
+  claim not @crossings.is_empty()
+  claim every crossing in @crossings {
+    first = crossing.first.sighting
+    second = crossing.second.sighting
+    first.station != second.station
+      and (first.bearing.crossing_angle(second.bearing) >= 150
+        or @waiver is :shallow | :shallow_and_stale)
+  }
 
 // No two sightings made a crossing that could be used.
 pub data NoFix { refusals: List<Refusal> }
