@@ -12,11 +12,13 @@
 4. Without the opt-out, no fix uses a bearing older than the fix window.
 5. A good pair of bearings is never thrown away, and I'm told of everything that was refused.
 6. A crossing is where both antennas pointed, and never behind one of them.
+7. No crossing counts twice, nothing is both used and refused, and each refusal's reason is true.
+8. The only way past rules 3 and 4 is marked as an opt-out, so that a program can ban it.
 
 ## Other rules
 - Lines that cross less than a millimeter ahead of a station count as crossing behind it. So two bearings from one station never make a crossing.
 - Exactly fifteen degrees is accepted, and so is a bearing that's exactly as old as the window.
 - A sighting whose station isn't a finite position within a billion meters of the origin is refused.
-- Each sighting or pair is refused for one reason, and a pair that has a refused sighting in it isn't listed as well. A pair is only called shallow if nothing else is wrong with it.
+- Each sighting or pair is refused for one reason, and a pair that has a refused sighting in it isn't listed as well. A station that's off the grid is reported ahead of a bad time. A pair is only called shallow if nothing else is wrong with it.
 - Every sighting counts as independent of the others, and all have the same bearing error. No outlier is dropped for disagreeing with the rest. It widens the ellipse instead.
 - The opt-out uses all that its waiver names, even when there's better data in the same list.

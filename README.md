@@ -45,7 +45,7 @@ To ban the opt-out in a program, put `nobody may use other opt-outs` in its limi
 ## How far to trust a fix
 The position is a weighted mean of the accepted crossings, favoring square crossings and near stations. The ellipse comes from your `bearing_error`, and grows if three or more bearings disagree by more than that.
 
-Its 95% is a linear approximation. In simulations of well-spread stations it holds the animal 95 to 97 times in 100. It's too hopeful when every crossing is narrow, since then the errors themselves decide which pairs pass. With two stations 20° apart and 5° errors, it held 87 in 100. If the true angle is under 15° and only an error lifted it over, it usually misses. Take a third bearing from the side.
+Its 95% is a linear approximation. In simulations of well-spread stations it held the animal 95 to 97 times in 100 with 2° errors, 93 to 97 with 5°, and 92 to 95 with 10°. With one station at 100 m and the others at 2 and 3 km, it held 92 with 2° errors. It's also too hopeful when every crossing is narrow, since then the errors themselves decide which pairs pass. With two stations 20° apart and 5° errors, it held 87 in 100. If the true angle is under 15° and only an error lifted it over, it usually misses. Take a third bearing from the side.
 
 Time and memory grow with the number of pairs. 2,000 sightings take about 0.3 s and 200 MB.
 
@@ -53,13 +53,21 @@ Time and memory grow with the number of pairs. 2,000 sightings take about 0.3 s 
 - Every bearing is between 0 and 3599 tenths, and any correction turns it by exactly that much, apart from whole turns.
 - The crossing angle is the angle between the two lines. It's the same in either order, never exceeds 900 tenths, and doesn't change when both bearings get the same correction.
 - Every crossing in a fix from `locate` is between two of your sightings, at 15° or more, and both were taken within the window and not after `at`.
+- The opt-out lets in only what its waiver names, and the fix records that waiver.
+- Even with the opt-out, a crossing is never of parallel lines, of two bearings from one station, or from a station that's off the grid.
+- A crossing's point and its two ranges are the ones that were found for that pair, and each range is at least a millimeter.
+- Every pair that passes the rules, and whose lines were found to meet, is used. The call fails just when there's no such pair. Every other pair is listed as refused, or one of its sightings is.
+- Each refusal's reason is true. Crossings and refusals are in order of their indexes, nothing is listed twice, and nothing is both used and refused.
 - A fix's position and ellipse are worked out from its listed crossings and your `bearing_error` alone.
-- The opt-out lets in only what its waiver names.
-- Every pair that passes the rules, and whose lines were found to meet, is used. The call fails only if there's no such pair. Every other pair is listed as refused, or one of its sightings is.
+- Making, correcting and comparing bearings never panics, and nor does choosing the crossings.
+
+The proofs stop at the floating-point geometry. Apart from parallel lines and a shared station, they take its word for whether two lines meet ahead of their stations and where, and so for whether a pair is refused as `behind`. They don't say that the position or the ellipse is right.
 
 ## What's only tested
-- The floating-point geometry: whether two lines meet ahead of their stations and where, which stations are on the grid, the position and the ellipse. They're compared with cases worked by hand, a textbook least-squares fit and simulated noisy bearings.
-- That a refusal gives the right reason, and that nothing is listed twice, or as both used and refused. That's compared with a plain model.
-- That making a fix never panics.
+- Whether two lines meet ahead of their stations, and where. That's tried all round the compass, on both sides of the millimeter, and across the whole grid.
+- The position and the ellipse. They're compared with cases worked by hand, of up to 60 bearings that disagree, with a textbook least-squares fit, and with simulated bearings that have errors of 2°, 5° and 10°.
+- That working out the position and the ellipse never panics, and gives finite numbers.
+- How the package looks to a program that imports it. test/importer.sh adds it to a new project, runs the example above, and tries `Window.of`, `BearingError.of` and both ways to limit the opt-out. It also checks that the program can't alter a fix or import the private modules.
 
-A negative window, or a `bearing_error` under 1, is the caller's bug and is checked at run time. `Window.of` and `BearingError.of` return none for one instead.
+## What's checked at run time
+A negative window, or a `bearing_error` under 1, is the caller's bug and panics. `Window.of` and `BearingError.of` return none for one instead.
