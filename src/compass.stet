@@ -13,6 +13,7 @@ pub type Bearing { pub readonly tenths: Tenths }
 
 // Returns none for a reading outside 0 to 3599, which in a field log is likely to be a slip.
 pub fn Bearing.of(tenths: Int) -> Bearing? {
+  claim never panics
   claim (result is not none) == (0 <= tenths <= 3599)
   claim if result is some(bearing) { bearing.tenths == tenths }
 
