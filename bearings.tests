@@ -33,6 +33,19 @@ test "a shallow crossing doesn't pull the fix toward it" {
   expect fix.position.north.is_near(animal.north, 1e-6)
 }
 
+test "an echo that's heard a few steps from a station doesn't put the animal there" {
+  road = [aimed(450, 1414.0), aimed(0), aimed(3150, 1414.0)]
+  echo = Sighting {
+    station: road[1].station + EastNorth { east: 3.0, north: 2.0 },
+    bearing: Bearing.wrap(2500),
+    taken: noon,
+  }
+
+  fix = locate(road + [echo], noon, settings)
+  miss = (fix.position - animal).length()
+  expect miss < 50.0 and miss < fix.ellipse.semi_minor
+}
+
 test "a stale bearing changes nothing, wherever it points" (bearing: Bearing, error: i16) {
   good = [turned(aimed(0), 20), aimed(1200), aimed(2400)]
   stale = turned(aimed(bearing.tenths, age: 11m), error)
