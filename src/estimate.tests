@@ -162,6 +162,36 @@ test "one wild bearing, as from an echo, widens the ellipse enough to hold the a
   expect holds_animal(found)
 }
 
+// From 2 mm to 66 m, by doublings, so that every scale is as likely to be drawn.
+type Nearby = Int where 0 <= it <= 15
+fn meters_of(nearby: Nearby) -> F64 { 0.002 * F64(2.pow(nearby)) }
+
+test "a stray bearing that crosses a good one near its station leaves the animal in the ellipse" (
+  stray: Bearing,
+  along_good: Nearby,
+  along_stray: Nearby,
+) {
+  good = each<List<Sighting>>(
+    [aimed(0), aimed(900)],
+    [aimed(450, 1414.0), aimed(0), aimed(3150, 1414.0)],
+    [aimed(0), aimed(1200), aimed(2400)],
+    [aimed(0), aimed(700, 1500.0), aimed(1400, 800.0), aimed(2200, 1200.0), aimed(2900)],
+  )
+
+  for crossed in good {
+    point = crossed.station + EastNorth.toward(crossed.bearing) * meters_of(along_good)
+    station = point - EastNorth.toward(stray) * meters_of(along_stray)
+    expect holds_animal(estimate_of(good + [Sighting { station, bearing: stray, taken: noon }]))
+  }
+}
+
+// A receiver with no satellites logs its position as 0, 0, which is 5,000 km from the others.
+test "a station that's logged far from the rest doesn't drag the fix away" (stray: Bearing) {
+  good = [aimed(0), aimed(700, 1500.0), aimed(1400, 800.0), aimed(2200, 1200.0), aimed(2900)]
+  found = estimate_of(good + [Sighting { station: zero, bearing: stray, taken: noon }])
+  expect (found.position - animal).length() < 1.0
+}
+
 // How many of 2,000 ellipses hold the animal, when the bearings are as noisy as they're said to be.
 fn hits(stations: [Sighting], error: BearingError) -> Int {
   var rng = random.new(1), total = 0
