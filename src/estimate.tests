@@ -230,3 +230,8 @@ test "with a hand-held antenna's errors, it holds the animal at least 90 times i
   error = each(50, 100)
   expect 1800 <= hits(stations, error) <= 1960
 }
+
+test "thirty bearings from one side leave the animal in the ellipse about 90 times in 100" {
+  arc = List.filled_by(30, i => aimed(i * 20))
+  expect hits(arc, 50) >= 1740
+}
