@@ -192,15 +192,17 @@ test "a station that's logged far from the rest doesn't drag the fix away" (stra
   expect (found.position - animal).length() < 1.0
 }
 
+fn noisy(stations: [Sighting], error: BearingError, edit rng: random.Rng) -> List<Sighting> {
+  stations.map(sighting => {
+    turned(sighting, (rng.normal() * F64(error)).round().to_int() else panic("it's finite"))
+  })
+}
+
 // How many of 2,000 ellipses hold the animal, when the bearings are as noisy as they're said to be.
 fn hits(stations: [Sighting], error: BearingError) -> Int {
   var rng = random.new(1), total = 0
   for _ in 0..2000 {
-    noisy = stations.map(sighting => {
-      turned(sighting, (rng.normal() * F64(error)).round().to_int() else panic("it's finite"))
-    })
-
-    if holds_animal(estimate_of(noisy, error)) { total += 1 }
+    if holds_animal(estimate_of(noisy(stations, error, edit rng), error)) { total += 1 }
   }
 
   total
@@ -234,4 +236,26 @@ test "with a hand-held antenna's errors, it holds the animal at least 90 times i
 test "thirty bearings from one side leave the animal in the ellipse about 90 times in 100" {
   arc = List.filled_by(30, i => aimed(i * 20))
   expect hits(arc, 50) >= 1740
+}
+
+// The ellipse shrinks with each bearing, so any steady pull on the position shows up in the end.
+// Shallow pairs are let in, since refusing them has a pull of its own, which README.md describes.
+test "the ellipse holds the animal however many bearings there are, and wherever they're from" {
+  count = each(6, 20, 60)
+  error = each(20, 50)
+  stations = each<List<Sighting>>(
+    List.filled_by(count, i => aimed(i * 600 / count)),  // Along an arc.
+    List.filled_by(count, i => aimed(i % 2 * 300)),  // Again and again from two towers.
+    List.filled_by(count, i => aimed(i * 900 / count, F64(500 + i % 4 * 600))),  // Near and far.
+    List.filled_by(count, i => aimed(i * 3600 / count)),  // All round.
+  )
+
+  rules = Rules { at: noon, window: 10m, waiver: :shallow }
+  var rng = random.new(1), total = 0
+  for _ in 0..200 {
+    crossings = screen(noisy(stations, error, edit rng), rules).crossings
+    if holds_animal(from_crossings(crossings, error)) { total += 1 }
+  }
+
+  expect total >= 180
 }
