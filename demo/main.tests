@@ -7,7 +7,7 @@ test "Monday has a guarded fix, and Tuesday only a rough one" {
   expect stdout.out.utf8_lossy() == """
     Monday
       fix: 512278 E, 5204074 N
-      95% ellipse: 211 m by 185 m, along 019.8°
+      95% ellipse: 211 m by 186 m, along 019.4°
       Ridge and Ford cross by 76.5° at 512290 E, 5204074 N
       Ridge and Tower cross by 51.0° at 512265 E, 5204057 N
       Ford and Tower cross by 52.5° at 512269 E, 5204094 N

@@ -1,21 +1,39 @@
 // Works out a position and its error from crossings. It's given no other sightings, so what
 // screening refused can't sway the answer.
 //
-// The position is a weighted mean of the crossings. With these weights it equals the weighted
+// The position is a weighted mean of the crossings. With these weights it's close to the weighted
 // least-squares fit to the lines when no pair was refused. Fitting the lines directly would be
 // shorter, but would quietly bring each shallow pair back in.
+//
+// The weights go by how the stations stand around a rough position that all the crossings share. A
+// crossing mustn't be weighed by its own ranges and angle alone, since a bearing's error changes
+// those too. A stray crossing beside a station would outweigh all the others, and the errors that
+// bring a crossing nearer would count for more than those that push it away.
 import ./ellipse { Ellipse }
 import ./plane { EastNorth, cross }
-import ./screening { Crossing, Leg }
+import ./screening { Crossing, Leg, Sighting }
 
 const zero = EastNorth { east: 0.0, north: 0.0 }
 
-// A sighting that's in some crossing. Its range stands for the distance to the animal. An error in
-// the bearing moves the line sideways in proportion to that.
-type Line { station: EastNorth, direction: EastNorth, range: F64 }
+// The sine of a tenth of a degree, which is the least angle that two bearings can tell apart.
+const least_sine = 0.1.to_radians().sin()
+
+// A sighting that's in some crossing.
+type Line {
+  station: EastNorth,
+  direction: EastNorth,
+  // This stands for the distance to the animal. An error in the bearing moves the line sideways in
+  // proportion to it.
+  range: F64,
+  // The offset from the station to the rough position, divided by the range.
+  view: EastNorth,
+}
 
 // The key is the sighting's index.
 type Lines = Map<Int, Line>
+
+// The spread is the root mean square of the crossings' distances from the center, in meters.
+type RoughPosition { center: EastNorth, spread: F64 }
 
 // The standard deviation of one bearing, in tenths of a degree.
 pub type BearingError = Int where it >= 1
@@ -25,38 +43,77 @@ pub data Estimate { position: EastNorth, ellipse: Ellipse }
 pub fn from_crossings(crossings: [Crossing], bearing_error: BearingError) -> Estimate {
   require not crossings.is_empty()
 
-  lines = lines_of(crossings)
-  position = mean_point(crossings, lines)
+  // One round is enough. With more, a stray crossing could draw the position in to its station.
+  lines = lines_of(crossings, rough_position(crossings))
+  weights = crossings.map(crossing => {
+    weight_of(line_of(crossing.first, lines), line_of(crossing.second, lines))
+  })
+
+  position = mean_point(crossings, weights)
 
   // A few bearings often agree by luck, so their scatter may widen the ellipse but never shrink it.
   error = max((F64(bearing_error) / 10.0).to_radians(), scatter(lines, position))
-  shifts = sensitivities(crossings, lines).map(sensitivity => sensitivity * error)
+  shifts = sensitivities(crossings, weights, lines).map(sensitivity => sensitivity * error)
   Estimate { position, ellipse: ellipse.from_errors(shifts) }
 }
 
-// A line's range is the mean over its crossings, favoring the square ones. If each crossing used
-// its own ranges, a stray one that fell near a station would outweigh all the others.
-fn lines_of(crossings: [Crossing]) -> Lines {
-  var tallies = Map<Int, RangeTally>()
+fn rough_position(crossings: [Crossing]) -> RoughPosition {
+  // A crossing counts for less if it's more remote than usual, but for no more if it's nearer.
+  usual = usual_remoteness(crossings)
+  weights = crossings.map(crossing => {
+    squareness(crossing) / max(remoteness(crossing), usual).powi(2)
+  })
+
+  center = mean_point(crossings, weights)
+  var squares = 0.0
+  for i, crossing in crossings {
+    squares += weights[i] * (crossing.point - center).length().powi(2)
+  }
+
+  RoughPosition { center, spread: (squares / weights.sum()).sqrt() }
+}
+
+fn squareness(crossing: Crossing) -> F64 { (F64(crossing.angle) / 10.0).to_radians().sin().powi(2) }
+
+fn remoteness(crossing: Crossing) -> F64 { crossing.first.range * crossing.second.range }
+
+// The median remoteness, by number or by squareness, whichever is the greater. Strays beside a
+// station may be one square crossing from an echo, or many narrow ones from repeated bearings.
+fn usual_remoteness(crossings: [Crossing]) -> F64 {
+  var ranked = crossings.map(crossing => (remoteness(crossing), squareness(crossing)))
+  ranked.sort_by(entry => entry.0)
+
+  half = ranked.sum(entry => entry.1) / 2.0
+  var passed = 0.0
+  for rank, entry in ranked {
+    passed += entry.1
+    if rank >= ranked.size / 2 and passed > half { return entry.0 }
+  }
+
+  panic("the last crossing is past both medians")
+}
+
+fn lines_of(crossings: [Crossing], rough: RoughPosition) -> Lines {
+  var lines = Lines()
   for crossing in crossings {
-    weight = (F64(crossing.angle) / 10.0).to_radians().sin().powi(2)
     for leg in [crossing.first, crossing.second] {
-      edit tally = tallies.get_or_insert(leg.index, RangeTally { leg })
-      tally.weighted_ranges += weight * leg.range
-      tally.weights += weight
+      if not lines.has(leg.index) { lines[leg.index] = Line(leg.sighting, rough) }
     }
   }
 
-  Map.of_pairs(tallies.map((index, tally) => (index, tally.line())))
+  lines
 }
 
-type RangeTally { leg: Leg, weighted_ranges: F64 = 0.0, weights: F64 = 0.0 }
+fn Line.new(sighting: Sighting, rough: RoughPosition) -> Line {
+  offset = rough.center - sighting.station
 
-fn RangeTally.line(self) -> Line {
+  // The center may fall right on a station, but it's only known to within the spread.
+  range = max(offset.length(), rough.spread)
   Line {
-    station: @leg.sighting.station,
-    direction: EastNorth.toward(@leg.sighting.bearing),
-    range: @weighted_ranges / @weights,
+    station: sighting.station,
+    direction: EastNorth.toward(sighting.bearing),
+    range,
+    view: offset / range,
   }
 }
 
@@ -64,22 +121,23 @@ fn line_of(leg: Leg, lines: Lines) -> Line {
   lines.get(leg.index) else panic("every leg has a line")
 }
 
-// A crossing counts for more the squarer it is, and the nearer its stations are.
+// A crossing counts for more the nearer its stations are, and the squarer it both is and should be.
+// Two stations that stand together should give parallel lines, so theirs counts for almost nothing.
 fn weight_of(first: Line, second: Line) -> F64 {
-  (cross(first.direction, second.direction) / (first.range * second.range)).powi(2)
+  measured = cross(first.direction, second.direction).abs()
+
+  // The rough position may be in line with all the stations, and the weights can't all be zero.
+  expected = max(cross(first.view, second.view).abs(), least_sine)
+  measured * expected / (first.range * second.range).powi(2)
 }
 
-fn mean_point(crossings: [Crossing], lines: Lines) -> EastNorth {
+fn mean_point(crossings: [Crossing], weights: [F64]) -> EastNorth {
   // Summing offsets from one crossing keeps a grid's large coordinates from costing precision.
   anchor = crossings[0].point
-  var offsets = zero, weights = 0.0
-  for crossing in crossings {
-    weight = weight_of(line_of(crossing.first, lines), line_of(crossing.second, lines))
-    offsets += (crossing.point - anchor) * weight
-    weights += weight
-  }
+  var offsets = zero
+  for i, crossing in crossings { offsets += (crossing.point - anchor) * weights[i] }
 
-  anchor + offsets / weights
+  anchor + offsets / weights.sum()
 }
 
 // The bearing error, in radians, that's shown by how far the lines miss the position.
@@ -97,18 +155,17 @@ fn scatter(lines: Lines, position: EastNorth) -> F64 {
 
 // For each line, how far the position moves for each radian that its bearing turns. Turning a line
 // slides each of its crossings along the other line, and the shallower the crossing, the further.
-fn sensitivities(crossings: [Crossing], lines: Lines) -> List<EastNorth> {
-  var slides = Map<Int, EastNorth>(), weights = 0.0
-  for crossing in crossings {
+fn sensitivities(crossings: [Crossing], weights: [F64], lines: Lines) -> List<EastNorth> {
+  var slides = Map<Int, EastNorth>()
+  for i, crossing in crossings {
     first = line_of(crossing.first, lines)
     second = line_of(crossing.second, lines)
-    weight = weight_of(first, second)
-    slides.get_or_insert(crossing.first.index, zero) += slide(first, second) * weight
-    slides.get_or_insert(crossing.second.index, zero) += slide(second, first) * weight
-    weights += weight
+    slides.get_or_insert(crossing.first.index, zero) += slide(first, second) * weights[i]
+    slides.get_or_insert(crossing.second.index, zero) += slide(second, first) * weights[i]
   }
 
-  slides.map((_, total) => total / weights)
+  total_weight = weights.sum()
+  slides.map((_, total) => total / total_weight)
 }
 
 fn slide(turning: Line, other: Line) -> EastNorth {

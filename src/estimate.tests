@@ -104,8 +104,7 @@ test "any number of bearings that disagree widen the ellipse, and never shrink i
   bearing_error = each(1, 20, 80)
   sightings = List.filled_by(count, i => turned(aimed(i * 3600 / count), slip))
 
-  range = 1000.0 * radians_of(slip).cos()
-  stated_miss = range * radians_of(bearing_error)
+  stated_miss = 1000.0 * radians_of(bearing_error)
   shown_miss = 1000.0 * radians_of(slip.abs()).sin() * (F64(count) / F64(count - 2)).sqrt()
   radius = table_deviations * max(stated_miss, shown_miss) * (2.0 / F64(count)).sqrt()
 
@@ -185,6 +184,26 @@ test "a stray bearing that crosses a good one near its station leaves the animal
   }
 }
 
+test "an echo beside a station doesn't win by crossing more squarely than the true bearings" {
+  station = aimed(0).station + EastNorth { east: 3.0, north: 2.0 }
+  echo = Sighting { station, bearing: Bearing.wrap(2700), taken: noon }
+  found = estimate_of([aimed(0), aimed(450), echo])
+  expect (found.position - animal).length() < 100.0 and holds_animal(found)
+}
+
+// The crossings' mean is then on the road, in line with every station and right on the middle one.
+test "bearings to both sides of a road give an ellipse that holds both places" {
+  west = animal - EastNorth { east: 1000.0, north: 0.0 }
+  east = animal + EastNorth { east: 1000.0, north: 0.0 }
+  taken = [(west, 450), (west, 1350), (east, 3150), (east, 2250), (animal, 0), (animal, 1800)]
+  found = estimate_of(taken.map(((station, tenths)) => {
+    Sighting { station, bearing: Bearing.wrap(tenths), taken: noon }
+  }))
+
+  expect (found.position - animal).length() < 1e-6
+  expect found.ellipse.orientation.tenths == 0 and found.ellipse.semi_major > 1000.0
+}
+
 // A receiver with no satellites logs its position as 0, 0, which is 5,000 km from the others.
 test "a station that's logged far from the rest doesn't drag the fix away" (stray: Bearing) {
   good = [aimed(0), aimed(700, 1500.0), aimed(1400, 800.0), aimed(2200, 1200.0), aimed(2900)]
@@ -236,6 +255,21 @@ test "with a hand-held antenna's errors, it holds the animal at least 90 times i
 test "thirty bearings from one side leave the animal in the ellipse about 90 times in 100" {
   arc = List.filled_by(30, i => aimed(i * 20))
   expect hits(arc, 50) >= 1740
+}
+
+// Some of these bearings cross each other a few meters out, and that can be most of the crossings.
+test "many bearings from a receiver whose position wanders don't put the animal beside it" {
+  count = each(5, 15, 30)
+  var rng = random.new(1)
+  for _ in 0..200 {
+    repeats = List.filled_by(count, _ => {
+      wander = EastNorth { east: rng.normal(), north: rng.normal() } * 3.0
+      Sighting { ..aimed(0), station: aimed(0).station + wander }
+    })
+
+    found = estimate_of(noisy(repeats, 100, edit rng) + [aimed(900)], 100)
+    expect (found.position - animal).length() < 500.0
+  }
 }
 
 // The ellipse shrinks with each bearing, so any steady pull on the position shows up in the end.
