@@ -45,9 +45,13 @@ To ban the opt-out in a program, put `nobody may use other opt-outs` in its limi
 ## How far to trust a fix
 The position is a weighted mean of the accepted crossings, favoring square crossings and near stations. The ellipse comes from your `bearing_error`, and grows if three or more bearings disagree by more than that.
 
-Its 95% is a linear approximation. In simulations of well-spread stations it held the animal 95 to 97 times in 100 with 2° errors, 93 to 97 with 5°, and 92 to 95 with 10°. With one station at 100 m and the others at 2 and 3 km, it held 92 with 2° errors. It's also too hopeful when every crossing is narrow, since then the errors themselves decide which pairs pass. With two stations 20° apart and 5° errors, it held 87 in 100. If the true angle is under 15° and only an error lifted it over, it usually misses. Take a third bearing from the side.
+Its 95% is a linear approximation. In simulations of well-spread stations it held the animal 95 or 96 times in 100 with 2° errors, and 92 to 96 with 5° or 10°. With one station at 100 m and the others at 2 and 3 km, it held 93 with 2° errors. It's too hopeful in these cases:
+- **Many pairs cross at close to 15°.** The errors then decide which pairs pass, and the fix falls short of the animal. With two stations 20° apart and 5° errors, it held 87 in 100. If the true angle is under 15° and only an error lifted it over, it usually misses. More bearings from the same side make this worse. From a 60° arc with 5° errors, 30 bearings held 89 and 200 held 68, and with 10° errors they held 69 and 5. Take a bearing from another side instead.
+- **One of a few bearings is wild,** as from an echo. It widens the ellipse, but not always enough, above all if its station is the nearest. With one bearing up to 60° out, it held 64 in 100 from three stations and 79 from five.
+- **All the bearings are from one spot.** Stations' positions are taken as exact, so two bearings from a few meters apart can cross just ahead of them, and give a tiny ellipse there. Give bearings from one spot the same position.
+- **A sighting is in the list twice.** It counts as two, so a list that's doubled gives an ellipse that's 29% too short.
 
-Time and memory grow with the number of pairs. 2,000 sightings take about 0.3 s and 200 MB.
+Time and memory grow with the number of pairs. 2,000 sightings take about 0.6 s and 250 MB.
 
 ## What's proved
 - Every bearing is between 0 and 3599 tenths, and any correction turns it by exactly that much, apart from whole turns.
@@ -65,7 +69,7 @@ The proofs stop at the floating-point geometry. Apart from parallel lines and a 
 
 ## What's only tested
 - Whether two lines meet ahead of their stations, and where. That's tried all round the compass, on both sides of the millimeter, and across the whole grid.
-- The position and the ellipse. They're compared with cases worked by hand, of up to 60 bearings that disagree, with a textbook least-squares fit, and with simulated bearings that have errors of 2°, 5° and 10°.
+- The position and the ellipse. They're compared with cases worked by hand, of up to 60 bearings that disagree, with a textbook least-squares fit, and with simulated bearings that have errors of 2°, 5° and 10°. They're also tried with up to 60 bearings from one side, and with a stray bearing from beside a station or from far away.
 - That working out the position and the ellipse never panics, and gives finite numbers.
 - How the package looks to a program that imports it. test/importer.sh adds it to a new project, runs the example above, and tries `Window.of`, `BearingError.of` and both ways to limit the opt-out. It also checks that the program can't alter a fix or import the private modules.
 
