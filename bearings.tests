@@ -1,4 +1,4 @@
-import ./src/samples { aimed, animal, noon, turned }
+import ./src/samples { aimed, animal, logged, noon, turned }
 
 const settings = Settings { window: 10m, bearing_error: 20 }
 
@@ -128,4 +128,10 @@ test "the most extreme geometry gives a finite fix" {
   sightings = [aimed(0, each(0.01, 9e8)), aimed(each(1, 900, 1799), each(0.01, 9e8))]
   fix = locate_unguarded(sightings, noon, extreme, :shallow)
   expect is_well_formed(fix) and (fix.position - animal).length() < 0.001
+}
+
+const from_one_spot = [logged(0.0, 0.0, 100), logged(3.0, 0.0, 3500)]
+
+test "two bearings from one spot give no fix, though the logged position wandered" {
+  expect locate(from_one_spot, noon, settings) fails NoFix { .. }
 }

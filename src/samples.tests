@@ -12,6 +12,11 @@ pub fn aimed(tenths: Int, range: F64 = 1000.0, age: Duration = 0s) -> Sighting {
   Sighting { station: animal - EastNorth.toward(bearing) * range, bearing, taken: noon - age }
 }
 
+// A sighting as it would stand in a log.
+pub fn logged(east: F64, north: F64, tenths: Int, age: Duration = 0s) -> Sighting {
+  Sighting { station: EastNorth { east, north }, bearing: Bearing.wrap(tenths), taken: noon - age }
+}
+
 // The same sighting, with its antenna turned away by some tenths.
 pub fn turned(sighting: Sighting, tenths: Int) -> Sighting {
   Sighting { ..sighting, bearing: sighting.bearing.adjusted(tenths) }
