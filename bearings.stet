@@ -22,12 +22,17 @@ pub type BearingError = estimate.BearingError
 
 pub type Window = Duration where it >= 0s
 
-// These depend on the animal and the equipment, so they have no defaults.
+// A distance between stations, in whole meters.
+pub type Separation = Int where it >= 0
+
+// The first two depend on the animal and the equipment, so they have no defaults.
 pub data Settings {
   // A bearing that was taken longer than this before the fix is stale.
   window: Window,
   // The standard deviation of one bearing, in tenths of a degree, as found on test collars.
   bearing_error: BearingError,
+  // Two stations that are closer together than this count as one spot, and make no crossing.
+  least_separation: Separation = 20,
 }
 
 pub type Fix {
@@ -76,6 +81,8 @@ pub fn locate(sightings: [Sighting], at: Moment, settings: Settings) -> Fix fail
     }
   }
 
+  claim if succeeds { keeps_stations_apart(result, settings) }
+
   spec rules = Rules { at, window: settings.window, waiver: :nothing }
   claim fails == screening.screen(sightings, rules).crossings.is_empty()
   claim if fails NoFix { refusals } { refusals == screening.screen(sightings, rules).refusals }
@@ -93,6 +100,8 @@ pub restricted fn locate_unguarded(
   waiver: Waiver,
 ) -> Fix fails NoFix {
   weakens "The fix may be wildly wrong from a shallow crossing, or show where the animal used to be."
+
+  claim if succeeds { keeps_stations_apart(result, settings) }
 
   spec rules = Rules { at, window: settings.window, waiver }
   claim fails == screening.screen(sightings, rules).crossings.is_empty()
@@ -113,6 +122,13 @@ fn make_fix(sightings: [Sighting], rules: Rules, bearing_error: BearingError) ->
     crossings: screened.crossings,
     refusals: screened.refusals,
     waiver: rules.waiver,
+  }
+}
+
+spec fn keeps_stations_apart(fix: Fix, settings: Settings) -> Bool {
+  every crossing in fix.crossings {
+    baseline = crossing.second.sighting.station - crossing.first.sighting.station
+    baseline.length() >= F64(settings.least_separation)
   }
 }
 

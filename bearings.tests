@@ -135,3 +135,18 @@ const from_one_spot = [logged(0.0, 0.0, 100), logged(3.0, 0.0, 3500)]
 test "two bearings from one spot give no fix, though the logged position wandered" {
   expect locate(from_one_spot, noon, settings) fails NoFix { .. }
 }
+
+// Two positions that wander this many centimeters each way are never 20 m apart.
+type Wander = Int where -700 <= it <= 700
+
+test "no bearings from one spot give a fix, even under the opt-out" (
+  taken: List<(Wander, Wander, Bearing)>,
+  waiver: Waiver,
+) {
+  sightings = taken.map(((east, north, bearing)) => {
+    logged(animal.east + F64(east) / 100.0, animal.north + F64(north) / 100.0, bearing.tenths)
+  })
+
+  expect locate(sightings, noon, settings) fails NoFix { .. }
+  expect locate_unguarded(sightings, noon, settings, waiver) fails NoFix { .. }
+}
