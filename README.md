@@ -38,7 +38,8 @@ Positions are in meters on a flat grid, such as one UTM zone. Angles are whole t
 | `locate(sightings, at, settings)` | Returns a `Fix` for the time `at`, with its `position`, `ellipse`, `crossings` and `refusals`. |
 | `locate_unguarded(sightings, at, settings, waiver)` | **The opt-out.** The waiver is `:shallow`, `:stale` or `:shallow_and_stale`, and is kept in `fix.waiver`. |
 
-What's refused is left out of the fix, and listed by its index in your list. If no crossing is left, the call fails with `NoFix`, which has the same list. Even the opt-out refuses parallel lines, lines that cross behind a station, a bearing taken after `at`, and a station with no usable position.
+What's refused is left out of the fix, and listed by its index in your list. If no crossing is left, the call fails with `NoFix`, which has the same list. Even the opt-out refuses parallel lines, lines that cross behind a station, a bearing taken after `at`, a station with no usable position, and these:
+- **A pair from one spot,** as `:too_close(i, j)`. That's two stations that are closer together than the settings' `least_separation`, in whole meters. It's 20 unless you state another, and 0 refuses no pair for this reason. Each of the two sightings still pairs with the others.
 
 To ban the opt-out in a program, put `nobody may use other opt-outs` in its limits in package.stet. To keep it to one module, write `only src/rough may use wildlife/bearings.locate_unguarded`.
 
@@ -48,7 +49,7 @@ The position is a weighted mean of the accepted crossings, favoring square cross
 Its 95% is a linear approximation. In simulations of well-spread stations it held the animal 95 or 96 times in 100 with 2° errors, and 92 to 96 with 5° or 10°. With one station at 100 m and the others at 2 and 3 km, it held 93 with 2° errors. It's too hopeful in these cases:
 - **Many pairs cross at close to 15°.** The errors then decide which pairs pass, and the fix falls short of the animal. With two stations 20° apart and 5° errors, it held 87 in 100. If the true angle is under 15° and only an error lifted it over, it usually misses. More bearings from the same side make this worse. From a 60° arc with 5° errors, 30 bearings held 89 and 200 held 68, and with 10° errors they held 69 and 5. Take a bearing from another side instead.
 - **One of a few bearings is wild,** as from an echo. It widens the ellipse, but not always enough, above all if its station is the nearest. With one bearing up to 60° out, it held 64 in 100 from three stations and 79 from five.
-- **All the bearings are from one spot.** Stations' positions are taken as exact, so two bearings from a few meters apart can cross just ahead of them, and give a tiny ellipse there. Give bearings from one spot the same position.
+- **Your logged position wanders by `least_separation` or more.** Stations' positions are taken as exact, so two bearings from one spot can then cross just ahead of it, and give a small ellipse there. State a separation that's more than your receiver wanders.
 - **A sighting is in the list twice.** It counts as two, so a list that's doubled gives an ellipse that's 29% too short.
 
 Time and memory grow with the number of pairs. 2,000 sightings take about 0.6 s and 250 MB.
@@ -59,19 +60,21 @@ Time and memory grow with the number of pairs. 2,000 sightings take about 0.6 s 
 - Every crossing in a fix from `locate` is between two of your sightings, at 15° or more, and both were taken within the window and not after `at`.
 - The opt-out lets in only what its waiver names, and the fix records that waiver.
 - Even with the opt-out, a crossing is never of parallel lines, of two bearings from one station, or from a station that's off the grid.
+- Even with the opt-out, a crossing's two stations are at least `least_separation` apart.
 - A crossing's point and its two ranges are the ones that were found for that pair, and each range is at least a millimeter.
 - Every pair that passes the rules, and whose lines were found to meet, is used. The call fails just when there's no such pair. Every other pair is listed as refused, or one of its sightings is.
 - Each refusal's reason is true. Crossings and refusals are in order of their indexes, nothing is listed twice, and nothing is both used and refused.
 - A fix's position and ellipse are worked out from its listed crossings and your `bearing_error` alone.
 - Making, correcting and comparing bearings never panics, and nor does choosing the crossings.
 
-The proofs stop at the floating-point geometry. Apart from parallel lines and a shared station, they take its word for whether two lines meet ahead of their stations and where, and so for whether a pair is refused as `behind`. They don't say that the position or the ellipse is right.
+The proofs stop at the floating-point geometry. Apart from parallel lines and a shared station, they take its word for whether two lines meet ahead of their stations and where, and so for whether a pair is refused as `behind`. They also take its word for the distance between two stations. They don't say that the position or the ellipse is right.
 
 ## What's only tested
 - Whether two lines meet ahead of their stations, and where. That's tried all round the compass, on both sides of the millimeter, and across the whole grid.
+- The distance between two stations. It's tried at every offset of whole meters up to 85 each way, ties included.
 - The position and the ellipse. They're compared with cases worked by hand, of up to 60 bearings that disagree, with a textbook least-squares fit, and with simulated bearings that have errors of 2°, 5° and 10°. They're also tried with up to 60 bearings from one side, and with a stray bearing from beside a station or from far away.
 - That working out the position and the ellipse never panics, and gives finite numbers.
-- How the package looks to a program that imports it. test/importer.sh adds it to a new project, runs the example above, and tries `Window.of`, `BearingError.of` and both ways to limit the opt-out. It also checks that the program can't alter a fix or import the private modules.
+- How the package looks to a program that imports it. test/importer.sh adds it to a new project, runs the example above, and tries `Window.of`, `Separation.of`, `BearingError.of` and both ways to limit the opt-out. It also checks that the program can't alter a fix or import the private modules.
 
 ## What's checked at run time
-A negative window, or a `bearing_error` under 1, is the caller's bug and panics. `Window.of` and `BearingError.of` return none for one instead.
+A negative window or `least_separation`, or a `bearing_error` under 1, is the caller's bug and panics. `Window.of`, `Separation.of` and `BearingError.of` return none for one instead.

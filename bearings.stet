@@ -69,7 +69,7 @@ NoFix is Shown {
 }
 
 // Estimates where the animal was at the given time. It leaves out every bearing that's older than
-// the window, and every pair that crosses at less than 15 degrees.
+// the window, and every pair that's from one spot or crosses at less than 15 degrees.
 pub fn locate(sightings: [Sighting], at: Moment, settings: Settings) -> Fix fails NoFix {
   claim if succeeds {
     every crossing in result.crossings {
@@ -83,12 +83,12 @@ pub fn locate(sightings: [Sighting], at: Moment, settings: Settings) -> Fix fail
 
   claim if succeeds { keeps_stations_apart(result, settings) }
 
-  spec rules = Rules { at, window: settings.window, waiver: :nothing }
+  spec rules = rules_for(at, settings, :nothing)
   claim fails == screening.screen(sightings, rules).crossings.is_empty()
   claim if fails NoFix { refusals } { refusals == screening.screen(sightings, rules).refusals }
   claim if succeeds { follows(result, sightings, rules, settings.bearing_error) }
 
-  make_fix(sightings, Rules { at, window: settings.window }, settings.bearing_error)
+  make_fix(sightings, at, settings, :nothing)
 }
 
 // The opt-out, for a caller that has no better data. It's like locate, but accepts what the waiver
@@ -103,26 +103,31 @@ pub restricted fn locate_unguarded(
 
   claim if succeeds { keeps_stations_apart(result, settings) }
 
-  spec rules = Rules { at, window: settings.window, waiver }
+  spec rules = rules_for(at, settings, waiver)
   claim fails == screening.screen(sightings, rules).crossings.is_empty()
   claim if fails NoFix { refusals } { refusals == screening.screen(sightings, rules).refusals }
   claim if succeeds { follows(result, sightings, rules, settings.bearing_error) }
 
-  make_fix(sightings, Rules { at, window: settings.window, waiver }, settings.bearing_error)
+  make_fix(sightings, at, settings, waiver)
 }
 
-fn make_fix(sightings: [Sighting], rules: Rules, bearing_error: BearingError) -> Fix {
+fn make_fix(sightings: [Sighting], at: Moment, settings: Settings, waiver: Waiver) -> Fix {
+  rules = Rules { at, window: settings.window, least_separation: settings.least_separation, waiver }
   screened = screening.screen(sightings, rules)
   if screened.crossings.is_empty() { fail NoFix { refusals: screened.refusals } }
 
-  found = estimate.from_crossings(screened.crossings, bearing_error)
+  found = estimate.from_crossings(screened.crossings, settings.bearing_error)
   Fix {
     position: found.position,
     ellipse: found.ellipse,
     crossings: screened.crossings,
     refusals: screened.refusals,
-    waiver: rules.waiver,
+    waiver,
   }
+}
+
+spec fn rules_for(at: Moment, settings: Settings, waiver: Waiver) -> Rules {
+  Rules { at, window: settings.window, least_separation: settings.least_separation, waiver }
 }
 
 spec fn keeps_stations_apart(fix: Fix, settings: Settings) -> Bool {

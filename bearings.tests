@@ -41,7 +41,7 @@ test "an echo that's heard a few steps from a station doesn't put the animal the
     taken: noon,
   }
 
-  fix = locate(road + [echo], noon, settings)
+  fix = locate(road + [echo], noon, Settings { ..settings, least_separation: each(0, 20) })
   miss = (fix.position - animal).length()
   expect miss < 50.0 and miss < fix.ellipse.semi_minor
 }
@@ -114,7 +114,7 @@ test "any stations give a finite fix or none" (
   fix = locate_unguarded(
     sightings,
     noon,
-    Settings { ..settings, bearing_error },
+    Settings { ..settings, bearing_error, least_separation: each(0, 20) },
     :shallow,
   ) catch _ {
     return
@@ -124,7 +124,7 @@ test "any stations give a finite fix or none" (
 }
 
 test "the most extreme geometry gives a finite fix" {
-  extreme = Settings { ..settings, bearing_error: each(1, Int.max_value()) }
+  extreme = Settings { ..settings, bearing_error: each(1, Int.max_value()), least_separation: 0 }
   sightings = [aimed(0, each(0.01, 9e8)), aimed(each(1, 900, 1799), each(0.01, 9e8))]
   fix = locate_unguarded(sightings, noon, extreme, :shallow)
   expect is_well_formed(fix) and (fix.position - animal).length() < 0.001
@@ -133,7 +133,45 @@ test "the most extreme geometry gives a finite fix" {
 const from_one_spot = [logged(0.0, 0.0, 100), logged(3.0, 0.0, 3500)]
 
 test "two bearings from one spot give no fix, though the logged position wandered" {
-  expect locate(from_one_spot, noon, settings) fails NoFix { .. }
+  expect locate(from_one_spot, noon, settings) fails NoFix { refusals: [:too_close(0, 1)] }
+  expect locate_unguarded(from_one_spot, noon, settings, each(Waiver.all)) fails NoFix {
+    refusals: [:too_close(0, 1)],
+  }
+}
+
+fn is_at(fix: Fix, east: F64, north: F64) -> Bool {
+  fix.position.east.is_near(east, 0.05) and fix.position.north.is_near(north, 0.05)
+}
+
+fn pairs(fix: Fix) -> List<(Int, Int)> {
+  fix.crossings.map(crossing => (Int(crossing.first.index), Int(crossing.second.index)))
+}
+
+test "the caller can state a smaller separation" {
+  fix = locate(from_one_spot, noon, Settings { ..settings, least_separation: each(3, 0) })
+  expect is_at(fix, 1.5, 8.5)
+}
+
+test "stations have to be 20 m apart, unless the caller says otherwise" {
+  fix = locate([logged(0.0, 0.0, 100), logged(20.0, 0.0, 3500)], noon, settings)
+  expect is_at(fix, 10.0, 56.7) and fix.refusals.is_empty()
+  expect locate([logged(0.0, 0.0, 100), logged(19.99, 0.0, 3500)], noon, settings) fails NoFix {
+    refusals: [:too_close(0, 1)],
+  }
+}
+
+test "two bearings from one spot each still pair with a third" {
+  fix = locate(from_one_spot + [logged(1000.0, 1000.0, 2700)], noon, settings)
+  expect pairs(fix) == [(0, 2), (1, 2)] and fix.refusals == [:too_close(0, 1)]
+  expect (fix.position - EastNorth { east: 1.5, north: 1000.0 }).length() < 5.0
+}
+
+test "two bearings from one station make no crossing, even with no least separation" {
+  sightings = [logged(0.0, 0.0, 100), logged(0.0, 0.0, 900)]
+  expect locate(sightings, noon, settings) fails NoFix { refusals: [:too_close(0, 1)] }
+  expect locate(sightings, noon, Settings { ..settings, least_separation: 0 }) fails NoFix {
+    refusals: [:behind(0, 1)],
+  }
 }
 
 // Two positions that wander this many centimeters each way are never 20 m apart.

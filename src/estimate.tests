@@ -4,8 +4,13 @@ import ./samples { aimed, animal, noon, turned }
 import ./screening { Rules, Sighting, screen }
 
 // Unless a test says otherwise, the bearings are said to be good to 2 degrees.
-fn estimate_of(sightings: [Sighting], bearing_error: BearingError = 20) -> Estimate {
-  from_crossings(screen(sightings, Rules { at: noon, window: 10m }).crossings, bearing_error)
+fn estimate_of(
+  sightings: [Sighting],
+  bearing_error: BearingError = 20,
+  least_separation: Int = 20,
+) -> Estimate {
+  crossings = screen(sightings, Rules { at: noon, window: 10m, least_separation }).crossings
+  from_crossings(crossings, bearing_error)
 }
 
 fn radians_of(tenths: Int) -> F64 { (F64(tenths) / 10.0).to_radians() }
@@ -130,11 +135,12 @@ test "the fix is the same on a map that's moved, turned and scaled" (turn: Beari
   ]
 
   before = estimate_of(sightings)
-  after = estimate_of(sightings.map(sighting => Sighting {
+  moved = sightings.map(sighting => Sighting {
     ..turned(sighting, turn.tenths),
     station: redrawn(sighting.station, turn, scale),
-  }))
+  })
 
+  after = estimate_of(moved, least_separation: 0)
   expect (after.position - redrawn(before.position, turn, scale)).length() < 1e-6 * scale
   expect (after.ellipse.semi_major / scale).is_near(before.ellipse.semi_major, 1e-6)
   expect (after.ellipse.semi_minor / scale).is_near(before.ellipse.semi_minor, 1e-6)
@@ -177,17 +183,19 @@ test "a stray bearing that crosses a good one near its station leaves the animal
     [aimed(0), aimed(700, 1500.0), aimed(1400, 800.0), aimed(2200, 1200.0), aimed(2900)],
   )
 
+  least_separation = each(0, 20)
   for crossed in good {
     point = crossed.station + EastNorth.toward(crossed.bearing) * meters_of(along_good)
     station = point - EastNorth.toward(stray) * meters_of(along_stray)
-    expect holds_animal(estimate_of(good + [Sighting { station, bearing: stray, taken: noon }]))
+    sightings = good + [Sighting { station, bearing: stray, taken: noon }]
+    expect holds_animal(estimate_of(sightings, least_separation: least_separation))
   }
 }
 
 test "an echo beside a station doesn't win by crossing more squarely than the true bearings" {
   station = aimed(0).station + EastNorth { east: 3.0, north: 2.0 }
   echo = Sighting { station, bearing: Bearing.wrap(2700), taken: noon }
-  found = estimate_of([aimed(0), aimed(450), echo])
+  found = estimate_of([aimed(0), aimed(450), echo], least_separation: each(0, 20))
   expect (found.position - animal).length() < 100.0 and holds_animal(found)
 }
 
@@ -260,6 +268,7 @@ test "thirty bearings from one side leave the animal in the ellipse about 90 tim
 // Some of these bearings cross each other a few meters out, and that can be most of the crossings.
 test "many bearings from a receiver whose position wanders don't put the animal beside it" {
   count = each(5, 15, 30)
+  least_separation = each(0, 20)
   var rng = random.new(1)
   for _ in 0..200 {
     repeats = List.filled_by(count, _ => {
@@ -267,7 +276,7 @@ test "many bearings from a receiver whose position wanders don't put the animal 
       Sighting { ..aimed(0), station: aimed(0).station + wander }
     })
 
-    found = estimate_of(noisy(repeats, 100, edit rng) + [aimed(900)], 100)
+    found = estimate_of(noisy(repeats, 100, edit rng) + [aimed(900)], 100, least_separation)
     expect (found.position - animal).length() < 500.0
   }
 }
@@ -284,7 +293,7 @@ test "the ellipse holds the animal however many bearings there are, and wherever
     List.filled_by(count, i => aimed(i * 3600 / count)),  // All round.
   )
 
-  rules = Rules { at: noon, window: 10m, waiver: :shallow }
+  rules = Rules { at: noon, window: 10m, least_separation: each(0, 20), waiver: :shallow }
   var rng = random.new(1), total = 0
   for _ in 0..200 {
     crossings = screen(noisy(stations, error, edit rng), rules).crossings

@@ -18,6 +18,7 @@ pub type Refusal =
   | off_grid(Size)
   | after_fix(Size)
   | stale(Size)
+  | too_close(Size, Size)
   | parallel(Size, Size)
   | behind(Size, Size)
   | shallow(Size, Size)
@@ -28,6 +29,7 @@ pub Refusal is Shown {
       :off_grid(i) => "sighting {i} has a station that's off the grid"
       :after_fix(i) => "sighting {i} was taken after the time of the fix"
       :stale(i) => "sighting {i} is older than the fix window"
+      :too_close(i, j) => "sightings {i} and {j} were taken too close together"
       :parallel(i, j) => "sightings {i} and {j} are parallel"
       :behind(i, j) => "sightings {i} and {j} cross at or behind a station"
       :shallow(i, j) => "sightings {i} and {j} cross at less than 15°"
@@ -44,7 +46,7 @@ pub table Waiver    | accepts_shallow: Bool | accepts_stale: Bool {
 }
 
 // What a fix is held to.
-pub data Rules { at: Moment, window: Duration, waiver: Waiver = :nothing }
+pub data Rules { at: Moment, window: Duration, least_separation: Int, waiver: Waiver = :nothing }
 
 pub data Screened { crossings: List<Crossing>, refusals: List<Refusal> }
 
@@ -78,7 +80,7 @@ pub fn screen(sightings: [Sighting], rules: Rules) -> Screened {
       invariant is_in_order(crossings, refusals) and is_all_before(crossings, refusals, (i, j))
 
       if rules.refusal(j, sightings[j]) is not none { continue }
-      match judge_pair(sightings, i, j, rules.waiver) {
+      match judge_pair(sightings, i, j, rules) {
         :used(crossing) => crossings.push(crossing)
         :refused(refusal) => refusals.push(refusal)
       }
@@ -98,14 +100,19 @@ fn Rules.refusal(self, index: Size, sighting: Sighting) -> Refusal? {
 type Verdict = used(Crossing) | refused(Refusal)
 
 // The angle is tested last, so that a pair is only called shallow if nothing else is wrong with it.
-fn judge_pair(sightings: [Sighting], i: Size, j: Size, waiver: Waiver) -> Verdict {
+fn judge_pair(sightings: [Sighting], i: Size, j: Size, rules: Rules) -> Verdict {
   first = sightings[i]
   second = sightings[j]
+  separation = (second.station - first.station).length()
+  if not (separation >= F64(rules.least_separation)) { return :refused(:too_close(i, j)) }
+
   angle = first.bearing.crossing_angle(second.bearing)
   meeting = plane.meet(first.station, first.bearing, second.station, second.bearing)
     else return :refused(if angle == 0 { :parallel(i, j) } else { :behind(i, j) })
 
-  if angle < least_crossing_angle and not waiver.accepts_shallow { return :refused(:shallow(i, j)) }
+  if angle < least_crossing_angle and not rules.waiver.accepts_shallow {
+    return :refused(:shallow(i, j))
+  }
 
   :used(Crossing {
     first: Leg { index: i, sighting: first, range: meeting.first_range },
@@ -131,6 +138,10 @@ pub spec fn is_usable(sighting: Sighting, rules: Rules) -> Bool {
     and is_fresh_enough(sighting, rules)
 }
 
+pub spec fn is_far_enough(a: Sighting, b: Sighting, rules: Rules) -> Bool {
+  (b.station - a.station).length() >= F64(rules.least_separation)
+}
+
 pub spec fn is_wide_enough(a: Sighting, b: Sighting, rules: Rules) -> Bool {
   a.bearing.crossing_angle(b.bearing) >= 150 or rules.waiver is :shallow | :shallow_and_stale
 }
@@ -148,6 +159,7 @@ pub spec fn is_sound(crossing: Crossing, sightings: [Sighting], rules: Rules) ->
     and identical(second.sighting, sightings[second.index])
     and is_usable(first.sighting, rules)
     and is_usable(second.sighting, rules)
+    and is_far_enough(first.sighting, second.sighting, rules)
     and is_wide_enough(first.sighting, second.sighting, rules)
     and crossing.angle == first.sighting.bearing.crossing_angle(second.sighting.bearing)
     and meeting_of(first.sighting, second.sighting) is some(meeting)
@@ -166,14 +178,16 @@ pub spec fn is_justified(refusal: Refusal, sightings: [Sighting], rules: Rules) 
   a = sightings[i]
   b = sightings[j]
   is_usable_pair = i < j and is_usable(a, rules) and is_usable(b, rules)
+  is_apart_pair = is_usable_pair and is_far_enough(a, b, rules)
   is_parallel = a.bearing.crossing_angle(b.bearing) == 0
   match refusal {
     :off_grid(_) => not a.station.is_on_grid()
     :after_fix(_) => a.station.is_on_grid() and age_of(a, rules) < 0
     :stale(_) => a.station.is_on_grid() and age_of(a, rules) >= 0 and not is_fresh_enough(a, rules)
-    :parallel(_, _) => is_usable_pair and is_parallel
-    :behind(_, _) => is_usable_pair and not is_parallel and meeting_of(a, b) is none
-    :shallow(_, _) => is_usable_pair
+    :too_close(_, _) => is_usable_pair and not is_far_enough(a, b, rules)
+    :parallel(_, _) => is_apart_pair and is_parallel
+    :behind(_, _) => is_apart_pair and not is_parallel and meeting_of(a, b) is none
+    :shallow(_, _) => is_apart_pair
       and not is_parallel
       and meeting_of(a, b) is not none
       and not is_wide_enough(a, b, rules)
@@ -184,7 +198,7 @@ pub spec fn is_justified(refusal: Refusal, sightings: [Sighting], rules: Rules) 
 spec fn subject_of(refusal: Refusal) -> (Int, Int) {
   match refusal {
     :off_grid(i) | :after_fix(i) | :stale(i) => (i, i)
-    :parallel(i, j) | :behind(i, j) | :shallow(i, j) => (i, j)
+    :too_close(i, j) | :parallel(i, j) | :behind(i, j) | :shallow(i, j) => (i, j)
   }
 }
 
@@ -243,6 +257,8 @@ pub spec fn is_pair_accounted_for(
   b = sightings[j]
   if not is_usable(b, rules) {
     true
+  } else if not is_far_enough(a, b, rules) {
+    screened.refusals.has(:too_close(i, j))
   } else if meeting_of(a, b) is none {
     screened.refusals.has(:parallel(i, j)) or screened.refusals.has(:behind(i, j))
   } else if not is_wide_enough(a, b, rules) {

@@ -1,6 +1,6 @@
-import ./samples { aimed, animal, noon, turned }
+import ./samples { aimed, animal, logged, noon, turned }
 
-const rules = Rules { at: noon, window: 10m }
+const rules = Rules { at: noon, window: 10m, least_separation: 20 }
 
 fn pairs(screened: Screened) -> List<(Int, Int)> {
   screened.crossings.map(crossing => (Int(crossing.first.index), Int(crossing.second.index)))
@@ -56,11 +56,35 @@ test "a pair that doesn't meet says why" {
   expect screen([aimed(0), turned(aimed(each(100, 900)), 1800)], rules).refusals == [:behind(0, 1)]
 }
 
+test "too close is reported ahead of parallel, behind and shallow" {
+  (tenths, otherwise) =
+    each<(Int, Refusal)>((0, :parallel(0, 1)), (900, :behind(0, 1)), (3590, :shallow(0, 1)))
+
+  sightings = [logged(0.0, 0.0, 0), logged(3.0, 0.0, tenths)]
+  expect screen(sightings, rules).refusals == [:too_close(0, 1)]
+  expect screen(sightings, Rules { ..rules, least_separation: 3 }).refusals == [otherwise]
+}
+
+// Whole meters can be squared exactly, so this shows that rounding never decides a tie.
+test "stations are too close just when the straight line between them is too short" {
+  least_separation = each(0, 1, 5, 20, 65, 85, Int.max_value())
+  for east in -85..=85 {
+    for north in -85..=85 {
+      sightings = [aimed(0, 0.0), logged(animal.east + F64(east), animal.north + F64(north), 900)]
+      refusals = screen(sightings, Rules { ..rules, least_separation }).refusals
+      whole_meters = (east * east + north * north).isqrt()
+      expect refusals.has(:too_close(0, 1)) == (whole_meters < least_separation)
+    }
+  }
+}
+
 type Minutes = Int where -2 <= it <= 13
 data Plan { bearing: Bearing, age: Minutes, is_backward: Bool }
 
 // The model goes by how each sighting was laid out, and works out no geometry.
 test "it agrees with a plain model of the rules" (plans: List<Plan>, waiver: Waiver) {
+  // The stations are on a ring of 1 km, where it takes this many tenths to be that far apart.
+  (least_separation, least_arc) = each((0, 0), (1, 1), (20, 12), (300, 173))
   oldest = if waiver is :stale | :shallow_and_stale { 13 } else { 10 }
   takes_shallow = waiver is :shallow | :shallow_and_stale
   sightings = plans.map(plan => {
@@ -74,7 +98,9 @@ test "it agrees with a plain model of the rules" (plans: List<Plan>, waiver: Wai
     for j, b in plans {
       if j <= i or not (0 <= a.age <= oldest and 0 <= b.age <= oldest) { continue }
       apart = (a.bearing.tenths - b.bearing.tenths).abs()
-      if apart == 0 or apart == 1800 {
+      if min(apart, 3600 - apart) < least_arc {
+        refused.push(:too_close(i, j))
+      } else if apart == 0 or apart == 1800 {
         refused.push(:parallel(i, j))
       } else if a.is_backward or b.is_backward {
         refused.push(:behind(i, j))
@@ -86,7 +112,7 @@ test "it agrees with a plain model of the rules" (plans: List<Plan>, waiver: Wai
     }
   }
 
-  screened = screen(sightings, Rules { ..rules, waiver })
+  screened = screen(sightings, Rules { ..rules, least_separation, waiver })
   expect pairs(screened) == used and screened.refusals == refused
 }
 
@@ -98,6 +124,7 @@ test "each refusal names its sightings" {
     :parallel(0, 4),
     :behind(0, 5),
     :shallow(0, 6),
+    :too_close(0, 7),
   ]
 
   expect refusals.map(refusal => "{refusal}") == [
@@ -107,5 +134,6 @@ test "each refusal names its sightings" {
     "sightings 0 and 4 are parallel",
     "sightings 0 and 5 cross at or behind a station",
     "sightings 0 and 6 cross at less than 15°",
+    "sightings 0 and 7 were taken too close together",
   ]
 }

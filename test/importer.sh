@@ -79,6 +79,21 @@ bad error
 1000000 1
 1000000 3600"
 
+echo "So does Separation.of, and the separation is 20 unless it's stated."
+cat > src/main.stet <<'END'
+import wildlife/bearings { Separation, Settings }
+
+fn main() {
+  for meters in [-1, 0, 1] { Console.print("{Separation.of(meters) is not none}") }
+  settings = Settings { window: 10m, bearing_error: 20 }
+  Console.print("{settings.least_separation}")
+}
+END
+expect_printed "false
+true
+true
+20"
+
 echo "An invalid setting that's passed without them stops the program."
 cat > src/main.stet <<'END'
 import wildlife/bearings { Settings }
@@ -87,11 +102,13 @@ fn main() {
   [bad] = Env.args() else panic("it takes one argument")
   window = if bad == "window" { -1us } else { 10m }
   bearing_error = if bad == "error" { 0 } else { 20 }
-  _ = bearings.locate([], Clock.now(), Settings { window, bearing_error })
+  least_separation = if bad == "separation" { -1 } else { 20 }
+  _ = bearings.locate([], Clock.now(), Settings { window, bearing_error, least_separation })
 }
 END
 expect_stopped window
 expect_stopped error
+expect_stopped separation
 
 echo "The caller has to state the window."
 cat > src/main.stet <<'END'
