@@ -188,3 +188,10 @@ test "no bearings from one spot give a fix, even under the opt-out" (
   expect locate(sightings, noon, settings) fails NoFix { .. }
   expect locate_unguarded(sightings, noon, settings, waiver) fails NoFix { .. }
 }
+
+const square: List<Sighting> = [logged(0.0, 0.0, 450), logged(1000.0, 0.0, 3150)]
+
+test "a log that's imported twice doesn't shrink the ellipse" {
+  expect locate(square, noon, settings).ellipse.semi_major.is_near(60.4, 0.05)
+  expect locate(square + square, noon, settings).ellipse.semi_major.is_near(60.4, 0.05)
+}
