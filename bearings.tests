@@ -195,3 +195,22 @@ test "a log that's imported twice doesn't shrink the ellipse" {
   expect locate(square, noon, settings).ellipse.semi_major.is_near(60.4, 0.05)
   expect locate(square + square, noon, settings).ellipse.semi_major.is_near(60.4, 0.05)
 }
+
+type Slip = Int where -100 <= it <= 100
+type Minutes = Int where -1 <= it <= 12
+
+test "copies at the end of a list change nothing but the refusals" (
+  taken: List<(Bearing, Slip, Minutes)>,
+  picks: List<Size>,
+  waiver: Waiver,
+) {
+  log = [aimed(0), aimed(900)]
+    + taken.map(((bearing, slip, age)) => { turned(aimed(bearing.tenths, age: age * 1m), slip) })
+
+  copies = picks.map(pick => log[pick % log.size])
+  before = locate_unguarded(log, noon, settings, waiver)
+  after = locate_unguarded(log + copies, noon, settings, waiver)
+  expect after.position == before.position and after.ellipse == before.ellipse
+  expect after.crossings == before.crossings
+  expect after.refusals.size == before.refusals.size + copies.size
+}
