@@ -40,6 +40,7 @@ Positions are in meters on a flat grid, such as one UTM zone. Angles are whole t
 
 What's refused is left out of the fix, and listed by its index in your list. If no crossing is left, the call fails with `NoFix`, which has the same list. Even the opt-out refuses parallel lines, lines that cross behind a station, a bearing taken after `at`, a station with no usable position, and these:
 - **A pair from one spot,** as `:too_close(i, j)`. That's two stations that are closer together than the settings' `least_separation`, in whole meters. It's 20 unless you state another, and 0 refuses no pair for this reason. Each of the two sightings still pairs with the others.
+- **A repeat,** as `:repeat(i, first)`. That's a sighting with exactly the same station, bearing and time as an earlier one, as from a log that was imported twice. The first is used as usual. A true second reading that your log can't tell from a copy is refused too, which can happen if you only keep times to the minute.
 
 To ban the opt-out in a program, put `nobody may use other opt-outs` in its limits in package.stet. To keep it to one module, write `only src/rough may use wildlife/bearings.locate_unguarded`.
 
@@ -50,7 +51,7 @@ Its 95% is a linear approximation. In simulations of well-spread stations it hel
 - **Many pairs cross at close to 15°.** The errors then decide which pairs pass, and the fix falls short of the animal. With two stations 20° apart and 5° errors, it held 87 in 100. If the true angle is under 15° and only an error lifted it over, it usually misses. More bearings from the same side make this worse. From a 60° arc with 5° errors, 30 bearings held 89 and 200 held 68, and with 10° errors they held 69 and 5. Take a bearing from another side instead.
 - **One of a few bearings is wild,** as from an echo. It widens the ellipse, but not always enough, above all if its station is the nearest. With one bearing up to 60° out, it held 64 in 100 from three stations and 79 from five.
 - **Your logged position wanders by `least_separation` or more.** Stations' positions are taken as exact, so two bearings from one spot can then cross just ahead of it, and give a small ellipse there. State a separation that's more than your receiver wanders.
-- **A sighting is in the list twice.** It counts as two, so a list that's doubled gives an ellipse that's 29% too short.
+- **A copy of a sighting was altered,** as by rounding its time. Any difference makes it a reading of its own, so it counts twice and shrinks the ellipse.
 
 Time and memory grow with the number of pairs. 2,000 sightings take about 0.6 s and 250 MB.
 
@@ -61,6 +62,7 @@ Time and memory grow with the number of pairs. 2,000 sightings take about 0.6 s 
 - The opt-out lets in only what its waiver names, and the fix records that waiver.
 - Even with the opt-out, a crossing is never of parallel lines, of two bearings from one station, or from a station that's off the grid.
 - Even with the opt-out, a crossing's two stations are at least `least_separation` apart.
+- Even with the opt-out, no crossing uses a repeat. Adding copies of its sightings to the end of a list never changes the position, the ellipse, the crossings or whether there's a fix.
 - A crossing's point and its two ranges are the ones that were found for that pair, and each range is at least a millimeter.
 - Every pair that passes the rules, and whose lines were found to meet, is used. The call fails just when there's no such pair. Every other pair is listed as refused, or one of its sightings is.
 - Each refusal's reason is true. Crossings and refusals are in order of their indexes, nothing is listed twice, and nothing is both used and refused.

@@ -69,7 +69,8 @@ NoFix is Shown {
 }
 
 // Estimates where the animal was at the given time. It leaves out every bearing that's older than
-// the window, and every pair that's from one spot or crosses at less than 15 degrees.
+// the window or repeats an earlier one, and every pair that's from one spot or crosses at less than
+// 15 degrees.
 pub fn locate(sightings: [Sighting], at: Moment, settings: Settings) -> Fix fails NoFix {
   claim if succeeds {
     every crossing in result.crossings {
@@ -126,7 +127,7 @@ fn make_fix(sightings: [Sighting], at: Moment, settings: Settings, waiver: Waive
   }
 }
 
-spec fn rules_for(at: Moment, settings: Settings, waiver: Waiver) -> Rules {
+internal spec fn rules_for(at: Moment, settings: Settings, waiver: Waiver) -> Rules {
   Rules { at, window: settings.window, least_separation: settings.least_separation, waiver }
 }
 

@@ -196,6 +196,33 @@ test "a log that's imported twice doesn't shrink the ellipse" {
   expect locate(square + square, noon, settings).ellipse.semi_major.is_near(60.4, 0.05)
 }
 
+test "each repeat is refused, and names the first sighting that it repeats" {
+  thrice = square + square + square
+  for fix in [
+    locate(thrice, noon, settings),
+    locate_unguarded(thrice, noon, settings, each(Waiver.all)),
+  ] {
+    expect is_at(fix, 500.0, 500.0) and pairs(fix) == [(0, 1)]
+    expect fix.ellipse.semi_major.is_near(60.4, 0.05) and fix.ellipse.semi_minor.is_near(60.4, 0.05)
+    expect fix.refusals == [:repeat(2, 0), :repeat(3, 1), :repeat(4, 0), :repeat(5, 1)]
+  }
+}
+
+test "the same bearing a second earlier is a reading of its own" {
+  fix = locate(square + [logged(0.0, 0.0, 450, age: 1s)], noon, settings)
+  expect pairs(fix) == [(0, 1), (1, 2)] and fix.refusals == [:too_close(0, 2)]
+  expect fix.ellipse.semi_major.is_near(60.4, 0.05) and fix.ellipse.semi_minor.is_near(42.7, 0.05)
+}
+
+test "a stale copy is called stale, and a repeat once that's waived" {
+  stale = logged(0.0, 0.0, 450, age: 11m)
+  sightings = [stale, square[1], stale]
+  expect locate(sightings, noon, settings) fails NoFix { refusals: [:stale(0), :stale(2)] }
+
+  fix = locate_unguarded(sightings, noon, settings, :stale)
+  expect pairs(fix) == [(0, 1)] and fix.refusals == [:repeat(2, 0)]
+}
+
 type Slip = Int where -100 <= it <= 100
 type Minutes = Int where -1 <= it <= 12
 

@@ -1,5 +1,6 @@
 // Laws that compare two calls. This isn't a pub module, so importers don't see it.
-import ./bearings { Fix, Settings, Sighting, Waiver, locate, locate_unguarded }
+import ./bearings { Fix, NoFix, Settings, Sighting, Waiver, locate, locate_unguarded, rules_for }
+import ./src/screening { Crossing, Rules, is_in_order, is_kept, screen }
 
 // The longer list is the log, followed by any copies of its sightings, in any order.
 spec fn adds_only_copies(log: [Sighting], longer: [Sighting]) -> Bool {
@@ -16,6 +17,7 @@ spec fn is_same_answer(a: Fix, b: Fix) -> Bool {
     and identical(a.crossings, b.crossings)
 }
 
+// Copies neither make a fix nor spoil one, and they leave it just as it was.
 pub proof fn copies_change_no_fix(
   log: [Sighting],
   longer: [Sighting],
@@ -24,13 +26,13 @@ pub proof fn copies_change_no_fix(
 ) {
   require adds_only_copies(log, longer)
 
-  claim if locate(log, at, settings) returns fix {
-    is_same_answer(fix, locate(longer, at, settings))
+  claim not (locate(log, at, settings) succeeds and locate(longer, at, settings) fails NoFix { .. })
+  claim not (locate(longer, at, settings) succeeds and locate(log, at, settings) fails NoFix { .. })
+  claim if locate(log, at, settings) returns before and locate(longer, at, settings) returns after {
+    is_same_answer(before, after)
   }
 
-  claim if locate(longer, at, settings) returns fix {
-    is_same_answer(fix, locate(log, at, settings))
-  }
+  copies_change_no_crossings(log, longer, rules_for(at, settings, :nothing))
 }
 
 pub proof fn copies_change_no_unguarded_fix(
@@ -42,11 +44,62 @@ pub proof fn copies_change_no_unguarded_fix(
 ) {
   require adds_only_copies(log, longer)
 
-  claim if locate_unguarded(log, at, settings, waiver) returns fix {
-    is_same_answer(fix, locate_unguarded(longer, at, settings, waiver))
+  claim not (locate_unguarded(log, at, settings, waiver) succeeds
+    and locate_unguarded(longer, at, settings, waiver) fails NoFix { .. })
+  claim not (locate_unguarded(longer, at, settings, waiver) succeeds
+    and locate_unguarded(log, at, settings, waiver) fails NoFix { .. })
+  claim if locate_unguarded(log, at, settings, waiver) returns before
+      and locate_unguarded(longer, at, settings, waiver) returns after {
+    is_same_answer(before, after)
   }
 
-  claim if locate_unguarded(longer, at, settings, waiver) returns fix {
-    is_same_answer(fix, locate_unguarded(log, at, settings, waiver))
+  copies_change_no_crossings(log, longer, rules_for(at, settings, waiver))
+}
+
+// Both lists keep the same sightings, so they have the same crossings, and those are in order.
+proof fn copies_change_no_crossings(log: [Sighting], longer: [Sighting], rules: Rules) {
+  require adds_only_copies(log, longer)
+
+  claim identical(screen(log, rules).crossings, screen(longer, rules).crossings)
+
+  copies_are_not_kept(log, longer, rules)
+  kept_sightings_keep_crossings(log, longer, rules)
+  kept_sightings_keep_crossings(longer, log, rules)
+  ordered_lists_match(screen(log, rules).crossings, screen(longer, rules).crossings)
+}
+
+// Each sighting that's kept in `a` is kept at the same index in `b`.
+spec fn keeps_all(a: [Sighting], b: [Sighting], rules: Rules) -> Bool {
+  every i in 0..a.size {
+    if is_kept(a, rules, i) { is_kept(b, rules, i) and identical(a[i], b[i]) }
+  }
+}
+
+spec fn is_subset(a: [Crossing], b: [Crossing]) -> Bool {
+  every crossing in a {
+    any other in b { identical(crossing, other) }
+  }
+}
+
+proof fn copies_are_not_kept(log: [Sighting], longer: [Sighting], rules: Rules) {
+  require adds_only_copies(log, longer)
+
+  claim keeps_all(log, longer, rules) and keeps_all(longer, log, rules)
+}
+
+proof fn kept_sightings_keep_crossings(a: [Sighting], b: [Sighting], rules: Rules) {
+  require keeps_all(a, b, rules)
+
+  claim is_subset(screen(a, rules).crossings, screen(b, rules).crossings)
+}
+
+proof fn ordered_lists_match(a: [Crossing], b: [Crossing]) {
+  require is_in_order(a, []), is_in_order(b, []), is_subset(a, b), is_subset(b, a)
+
+  claim identical(a, b)
+
+  if a.size > 0 and b.size > 0 {
+    prove identical(a[a.size - 1], b[b.size - 1])
+    ordered_lists_match(a[..a.size - 1], b[..b.size - 1])
   }
 }

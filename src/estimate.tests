@@ -288,7 +288,7 @@ test "the ellipse holds the animal however many bearings there are, and wherever
   error = each(20, 50)
   stations = each<List<Sighting>>(
     List.filled_by(count, i => aimed(i * 600 / count)),  // Along an arc.
-    List.filled_by(count, i => aimed(i % 2 * 300)),  // Again and again from two towers.
+    List.filled_by(count, i => aimed(i % 2 * 300, age: i * 1s)),  // Often, from two towers.
     List.filled_by(count, i => aimed(i * 900 / count, F64(500 + i % 4 * 600))),  // Near and far.
     List.filled_by(count, i => aimed(i * 3600 / count)),  // All round.
   )

@@ -18,6 +18,7 @@ pub type Refusal =
   | off_grid(Size)
   | after_fix(Size)
   | stale(Size)
+  | repeat(Size, Size)  // The copy, and then the first sighting that it repeats.
   | too_close(Size, Size)
   | parallel(Size, Size)
   | behind(Size, Size)
@@ -29,6 +30,7 @@ pub Refusal is Shown {
       :off_grid(i) => "sighting {i} has a station that's off the grid"
       :after_fix(i) => "sighting {i} was taken after the time of the fix"
       :stale(i) => "sighting {i} is older than the fix window"
+      :repeat(i, first) => "sighting {i} repeats sighting {first}"
       :too_close(i, j) => "sightings {i} and {j} were taken too close together"
       :parallel(i, j) => "sightings {i} and {j} are parallel"
       :behind(i, j) => "sightings {i} and {j} cross at or behind a station"
@@ -67,11 +69,12 @@ pub fn screen(sightings: [Sighting], rules: Rules) -> Screened {
     every refusal in result.refusals { not rules_out(refusal, crossing) }
   }
 
+  reasons = judge_sightings(sightings, rules)
   var crossings = List<Crossing>(), refusals = List<Refusal>()
-  for i, sighting in sightings {
+  for i, reason in reasons {
     invariant is_in_order(crossings, refusals) and is_all_before(crossings, refusals, (i, i))
 
-    if rules.refusal(i, sighting) is some(refusal) {
+    if reason is some(refusal) {
       refusals.push(refusal)
       continue
     }
@@ -79,7 +82,7 @@ pub fn screen(sightings: [Sighting], rules: Rules) -> Screened {
     for j in i + 1..sightings.size {
       invariant is_in_order(crossings, refusals) and is_all_before(crossings, refusals, (i, j))
 
-      if rules.refusal(j, sightings[j]) is not none { continue }
+      if reasons[j] is not none { continue }
       match judge_pair(sightings, i, j, rules) {
         :used(crossing) => crossings.push(crossing)
         :refused(refusal) => refusals.push(refusal)
@@ -88,6 +91,36 @@ pub fn screen(sightings: [Sighting], rules: Rules) -> Screened {
   }
 
   Screened { crossings, refusals }
+}
+
+// Returns each sighting's refusal, or none if it may be paired.
+fn judge_sightings(sightings: [Sighting], rules: Rules) -> List<Refusal?> {
+  claim result.size == sightings.size
+  claim every i, reason in result { is_judged_rightly(reason, sightings, rules, i) }
+
+  // Only the kept sightings are searched for a repeat, so a long log of stale ones costs little.
+  var reasons = List<Refusal?>(), kept = List<Size>()
+  for i, sighting in sightings {
+    invariant reasons.size == i
+    invariant every k, reason in reasons { is_judged_rightly(reason, sightings, rules, k) }
+    invariant every k in kept { k < i and is_kept(sightings, rules, k) }
+    invariant every earlier in 0..i {
+      if is_usable(sightings[earlier], rules) {
+        any k in kept { is_same_reading(sightings[k], sightings[earlier]) }
+      }
+    }
+
+    if rules.refusal(i, sighting) is some(refusal) {
+      reasons.push(refusal)
+    } else if kept.first_where(k => sightings[k] == sighting) is some(first) {
+      reasons.push(:repeat(i, first))
+    } else {
+      reasons.push(none)
+      kept.push(i)
+    }
+  }
+
+  reasons
 }
 
 fn Rules.refusal(self, index: Size, sighting: Sighting) -> Refusal? {
@@ -138,6 +171,17 @@ pub spec fn is_usable(sighting: Sighting, rules: Rules) -> Bool {
     and is_fresh_enough(sighting, rules)
 }
 
+spec fn is_same_reading(a: Sighting, b: Sighting) -> Bool {
+  a.station == b.station and a.bearing.tenths == b.bearing.tenths and a.taken == b.taken
+}
+
+// The sighting at this index is usable, and repeats no earlier one.
+pub spec fn is_kept(sightings: [Sighting], rules: Rules, i: Int) -> Bool {
+  0 <= i < sightings.size
+    and is_usable(sightings[i], rules)
+    and every earlier in 0..i { not is_same_reading(sightings[earlier], sightings[i]) }
+}
+
 pub spec fn is_far_enough(a: Sighting, b: Sighting, rules: Rules) -> Bool {
   (b.station - a.station).length() >= F64(rules.least_separation)
 }
@@ -157,8 +201,8 @@ pub spec fn is_sound(crossing: Crossing, sightings: [Sighting], rules: Rules) ->
   first.index < second.index < sightings.size
     and identical(first.sighting, sightings[first.index])
     and identical(second.sighting, sightings[second.index])
-    and is_usable(first.sighting, rules)
-    and is_usable(second.sighting, rules)
+    and is_kept(sightings, rules, first.index)
+    and is_kept(sightings, rules, second.index)
     and is_far_enough(first.sighting, second.sighting, rules)
     and is_wide_enough(first.sighting, second.sighting, rules)
     and crossing.angle == first.sighting.bearing.crossing_angle(second.sighting.bearing)
@@ -177,14 +221,18 @@ pub spec fn is_justified(refusal: Refusal, sightings: [Sighting], rules: Rules) 
   if not (0 <= i <= j < sightings.size) { return false }
   a = sightings[i]
   b = sightings[j]
-  is_usable_pair = i < j and is_usable(a, rules) and is_usable(b, rules)
-  is_apart_pair = is_usable_pair and is_far_enough(a, b, rules)
+  is_kept_pair = i < j and is_kept(sightings, rules, i) and is_kept(sightings, rules, j)
+  is_apart_pair = is_kept_pair and is_far_enough(a, b, rules)
   is_parallel = a.bearing.crossing_angle(b.bearing) == 0
   match refusal {
     :off_grid(_) => not a.station.is_on_grid()
     :after_fix(_) => a.station.is_on_grid() and age_of(a, rules) < 0
     :stale(_) => a.station.is_on_grid() and age_of(a, rules) >= 0 and not is_fresh_enough(a, rules)
-    :too_close(_, _) => is_usable_pair and not is_far_enough(a, b, rules)
+    :repeat(_, first) => is_usable(a, rules)
+      and first < i
+      and is_kept(sightings, rules, first)
+      and is_same_reading(sightings[first], a)
+    :too_close(_, _) => is_kept_pair and not is_far_enough(a, b, rules)
     :parallel(_, _) => is_apart_pair and is_parallel
     :behind(_, _) => is_apart_pair and not is_parallel and meeting_of(a, b) is none
     :shallow(_, _) => is_apart_pair
@@ -194,10 +242,17 @@ pub spec fn is_justified(refusal: Refusal, sightings: [Sighting], rules: Rules) 
   }
 }
 
-// The indexes that a refusal names. For a single sighting, they're the same.
+spec fn is_judged_rightly(reason: Refusal?, sightings: [Sighting], rules: Rules, i: Int) -> Bool {
+  refusal = reason else return is_kept(sightings, rules, i)
+  subject_of(refusal) == (i, i)
+    and is_justified(refusal, sightings, rules)
+    and not is_kept(sightings, rules, i)
+}
+
+// The indexes of what's refused. For a single sighting, they're the same.
 spec fn subject_of(refusal: Refusal) -> (Int, Int) {
   match refusal {
-    :off_grid(i) | :after_fix(i) | :stale(i) => (i, i)
+    :off_grid(i) | :after_fix(i) | :stale(i) | :repeat(i, _) => (i, i)
     :too_close(i, j) | :parallel(i, j) | :behind(i, j) | :shallow(i, j) => (i, j)
   }
 }
@@ -205,7 +260,7 @@ spec fn subject_of(refusal: Refusal) -> (Int, Int) {
 spec fn pair_of(crossing: Crossing) -> (Int, Int) { (crossing.first.index, crossing.second.index) }
 
 // The order is strict, so no two entries of a list have the same indexes.
-spec fn is_in_order(crossings: [Crossing], refusals: [Refusal]) -> Bool {
+pub spec fn is_in_order(crossings: [Crossing], refusals: [Refusal]) -> Bool {
   crossings_rise = every k, crossing in crossings {
     every earlier in 0..k { pair_of(crossings[earlier]) < pair_of(crossing) }
   }
@@ -236,10 +291,8 @@ pub spec fn is_accounted_for(
   i: Size,
 ) -> Bool {
   if i >= sightings.size { return false }
-  if not is_usable(sightings[i], rules) {
-    return screened.refusals.has(:off_grid(i))
-      or screened.refusals.has(:after_fix(i))
-      or screened.refusals.has(:stale(i))
+  if not is_kept(sightings, rules, i) {
+    return screened.refusals.any(refusal => subject_of(refusal) == (i, i))
   }
 
   every j in i + 1..sightings.size { is_pair_accounted_for(screened, sightings, rules, i, j) }
@@ -255,7 +308,7 @@ pub spec fn is_pair_accounted_for(
   if i >= sightings.size or j >= sightings.size { return false }
   a = sightings[i]
   b = sightings[j]
-  if not is_usable(b, rules) {
+  if not is_kept(sightings, rules, j) {
     true
   } else if not is_far_enough(a, b, rules) {
     screened.refusals.has(:too_close(i, j))

@@ -78,11 +78,44 @@ test "stations are too close just when the straight line between them is too sho
   }
 }
 
+test "the least difference makes a reading of its own" {
+  other = each(
+    logged(1e-300, 0.0, 450),
+    logged(0.0, 1e-300, 450),
+    logged(0.0, 0.0, 451),
+    logged(0.0, 0.0, 450, age: 1us),
+  )
+
+  expect screen([logged(0.0, 0.0, 450), other], rules).refusals == [:too_close(0, 1)]
+}
+
+test "a coordinate of minus zero is the same station as zero" {
+  expect screen([logged(0.0, 0.0, 450), logged(-0.0, -0.0, 450)], rules).refusals == [:repeat(1, 0)]
+}
+
+test "off the grid, after the fix and stale are reported ahead of a repeat" {
+  lost = logged(each(2e9, F64.nan()), 0.0, 0)
+  expect screen([lost, lost], rules).refusals == [:off_grid(0), :off_grid(1)]
+  expect screen([aimed(0, age: -1s); 2], rules).refusals == [:after_fix(0), :after_fix(1)]
+  expect screen([aimed(0, age: 11m); 2], rules).refusals == [:stale(0), :stale(1)]
+}
+
 type Minutes = Int where -2 <= it <= 13
 data Plan { bearing: Bearing, age: Minutes, is_backward: Bool }
 
 // The model goes by how each sighting was laid out, and works out no geometry.
-test "it agrees with a plain model of the rules" (plans: List<Plan>, waiver: Waiver) {
+test "it agrees with a plain model of the rules" (
+  drawn: List<Plan>,
+  copies: List<(Size, Size)>,
+  waiver: Waiver,
+) {
+  var plans = copy drawn
+  for (from, to) in copies {
+    if not drawn.is_empty() {
+      plans.insert(to % (plans.size + 1), drawn[from % drawn.size])
+    }
+  }
+
   // The stations are on a ring of 1 km, where it takes this many tenths to be that far apart.
   (least_separation, least_arc) = each((0, 0), (1, 1), (20, 12), (300, 173))
   oldest = if waiver is :stale | :shallow_and_stale { 13 } else { 10 }
@@ -95,8 +128,13 @@ test "it agrees with a plain model of the rules" (plans: List<Plan>, waiver: Wai
   for i, a in plans {
     if a.age < 0 { refused.push(:after_fix(i)) }
     if a.age > oldest { refused.push(:stale(i)) }
+    if 0 <= a.age <= oldest and plans[..i].find(a) is some(first) {
+      refused.push(:repeat(i, first))
+    }
+
     for j, b in plans {
       if j <= i or not (0 <= a.age <= oldest and 0 <= b.age <= oldest) { continue }
+      if plans[..i].has(a) or plans[..j].has(b) { continue }
       apart = (a.bearing.tenths - b.bearing.tenths).abs()
       if min(apart, 3600 - apart) < least_arc {
         refused.push(:too_close(i, j))
@@ -125,6 +163,7 @@ test "each refusal names its sightings" {
     :behind(0, 5),
     :shallow(0, 6),
     :too_close(0, 7),
+    :repeat(8, 0),
   ]
 
   expect refusals.map(refusal => "{refusal}") == [
@@ -135,5 +174,6 @@ test "each refusal names its sightings" {
     "sightings 0 and 5 cross at or behind a station",
     "sightings 0 and 6 cross at less than 15°",
     "sightings 0 and 7 were taken too close together",
+    "sighting 8 repeats sighting 0",
   ]
 }
