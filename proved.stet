@@ -63,8 +63,11 @@ proof fn copies_change_no_crossings(log: [Sighting], longer: [Sighting], rules: 
   claim identical(screen(log, rules).crossings, screen(longer, rules).crossings)
 
   copies_are_not_kept(log, longer, rules)
+
+  // Each list has all of the other's crossings.
   kept_sightings_keep_crossings(log, longer, rules)
   kept_sightings_keep_crossings(longer, log, rules)
+
   ordered_lists_match(screen(log, rules).crossings, screen(longer, rules).crossings)
 }
 
@@ -98,8 +101,5 @@ proof fn ordered_lists_match(a: [Crossing], b: [Crossing]) {
 
   claim identical(a, b)
 
-  if a.size > 0 and b.size > 0 {
-    prove identical(a[a.size - 1], b[b.size - 1])
-    ordered_lists_match(a[..a.size - 1], b[..b.size - 1])
-  }
+  if a.size > 0 and b.size > 0 { ordered_lists_match(a[..a.size - 1], b[..b.size - 1]) }
 }

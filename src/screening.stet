@@ -74,6 +74,9 @@ pub fn screen(sightings: [Sighting], rules: Rules) -> Screened {
   for i, reason in reasons {
     invariant is_in_order(crossings, refusals) and is_all_before(crossings, refusals, (i, i))
 
+    // This is found unaided too, but only by a long search.
+    invariant is_reported_up_to(Screened { crossings, refusals }, sightings, rules, i)
+
     if reason is some(refusal) {
       refusals.push(refusal)
       continue
@@ -81,6 +84,12 @@ pub fn screen(sightings: [Sighting], rules: Rules) -> Screened {
 
     for j in i + 1..sightings.size {
       invariant is_in_order(crossings, refusals) and is_all_before(crossings, refusals, (i, j))
+
+      // These are found unaided too, but only by a long search.
+      invariant is_reported_up_to(Screened { crossings, refusals }, sightings, rules, i)
+      invariant every k in i + 1..j {
+        is_pair_accounted_for(Screened { crossings, refusals }, sightings, rules, i, k)
+      }
 
       if reasons[j] is not none { continue }
       match judge_pair(sightings, i, j, rules) {
@@ -101,8 +110,6 @@ fn judge_sightings(sightings: [Sighting], rules: Rules) -> List<Refusal?> {
   // Only the kept sightings are searched for a repeat, so a long log of stale ones costs little.
   var reasons = List<Refusal?>(), kept = List<Size>()
   for i, sighting in sightings {
-    invariant reasons.size == i
-    invariant every k, reason in reasons { is_judged_rightly(reason, sightings, rules, k) }
     invariant every k in kept { k < i and is_kept(sightings, rules, k) }
     invariant every earlier in 0..i {
       if is_usable(sightings[earlier], rules) {
@@ -282,6 +289,16 @@ spec fn rules_out(refusal: Refusal, crossing: Crossing) -> Bool {
   (i, j) = pair_of(crossing)
   subject = subject_of(refusal)
   subject == (i, j) or subject == (i, i) or subject == (j, j)
+}
+
+spec fn is_reported_up_to(
+  screened: Screened,
+  sightings: [Sighting],
+  rules: Rules,
+  end: Size,
+) -> Bool {
+  screened.refusals.all(refusal => is_justified(refusal, sightings, rules))
+    and every i in 0..end { is_accounted_for(screened, sightings, rules, i) }
 }
 
 pub spec fn is_accounted_for(
