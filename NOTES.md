@@ -1,11 +1,7 @@
 # Notes
 
 ## Open questions
-- **Does one refused pair or bearing spoil the whole fix?** We assume not. It's left out and listed, and the fix is made from the rest. The call fails only if no crossing is left. Otherwise two stations on opposite sides of the animal would block a fix that a third station makes good.
-- **How long is the fix window?** SPEC.md gives no length, and it depends on the animal, so the caller has to state it. No length is too long, so a caller can let old bearings in by a long window, without the opt-out.
-- **What about a bearing taken after the time of the fix?** It's refused, even under the opt-out. Otherwise a clock that's set far ahead would make a bearing that never goes stale.
-- **Should a wild bearing be dropped?** We assume not, since with three bearings there's no telling which is wild. But the ellipse that it widens can still miss the animal (README.md has figures). With four or more, the odd one could be refused and listed.
-- **May the ellipse allow for the pull of the fifteen-degree rule?** We assume not, since that pull is found from the shallow pairs, and no fix may use them. So the ellipse is too small when many pairs cross at close to fifteen degrees (README.md has figures). Using them only to widen the ellipse would help with three bearings or more. For two, the cure would be to refuse a crossing that's within its error of fifteen degrees.
+None.
 
 ## Rules that must always hold
 1. Every stored bearing is between 0 and 3599 tenths, however often it's adjusted or corrected.
@@ -20,10 +16,12 @@
 10. Adding copies of its sightings to the end of a list never changes the position, the ellipse or the crossings.
 
 ## Other rules
+- The caller states the window, and it may be of any length. So a long one lets old bearings in without the opt-out.
 - Lines that cross less than a millimeter ahead of a station count as crossing behind it. So two bearings from one station never make a crossing, even with a least separation of 0.
 - Exactly fifteen degrees is accepted, and so is a bearing that's exactly as old as the window.
 - Stations that are exactly the least separation apart are accepted. The distance is a straight line in floating point, with no margin, so a tie can round either way unless the coordinates are whole meters.
 - A sighting whose station isn't a finite position within a billion meters of the origin is refused.
 - Each sighting or pair is refused for one reason, and a pair that has a refused sighting in it isn't listed as well. A station that's off the grid is reported ahead of a bad time, and both ahead of a repeat. A pair that's too close together is reported as that, ahead of parallel, behind and shallow. A pair is only called shallow if nothing else is wrong with it.
 - Every sighting that isn't a repeat counts as independent of the others, and all have the same bearing error. No outlier is dropped for disagreeing with the rest. It widens the ellipse instead, and gains no weight by crossing another line close to a station.
+- The ellipse doesn't use refused shallow pairs, even to widen itself, and the line stays at fifteen degrees whatever the bearing error.
 - The opt-out uses all that its waiver names, even when there's better data in the same list.

@@ -50,7 +50,7 @@ The position is a weighted mean of the accepted crossings, favoring square cross
 Its 95% is a linear approximation. In simulations of well-spread stations it held the animal 95 or 96 times in 100 with 2° errors, and 92 to 96 with 5° or 10°. With one station at 100 m and the others at 2 and 3 km, it held 93 with 2° errors. It's too hopeful in these cases:
 - **Many pairs cross at close to 15°.** The errors then decide which pairs pass, and the fix falls short of the animal. With two stations 20° apart and 5° errors, it held 87 in 100. If the true angle is under 15° and only an error lifted it over, it usually misses. More bearings from the same side make this worse. From a 60° arc with 5° errors, 30 bearings held 89 and 200 held 68, and with 10° errors they held 69 and 5. Take a bearing from another side instead.
 - **One of a few bearings is wild,** as from an echo. It widens the ellipse, but not always enough, above all if its station is the nearest. With one bearing up to 60° out, it held 64 in 100 from three stations and 79 from five.
-- **Your logged position wanders by `least_separation` or more.** Stations' positions are taken as exact, so two bearings from one spot can then cross just ahead of it, and give a small ellipse there. State a separation that's more than your receiver wanders.
+- **Your logged position wanders as far as `least_separation`.** Stations' positions are taken as exact, so two bearings from one spot can then cross just ahead of it, and give a small ellipse there. With the usual 20 m, three bearings with 10° errors from one spot never gave a fix when the position's standard deviation was 3 m each way. They gave one once in 100 at 5 m, and 12 times in 100 at 10 m, and it always missed. State a separation of about seven times that deviation.
 - **A copy of a sighting was altered,** as by rounding its time. Any difference makes it a reading of its own, so it counts twice and shrinks the ellipse.
 
 Time and memory grow with the number of pairs. 2,000 sightings take about 0.6 s and 250 MB.
