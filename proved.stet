@@ -56,15 +56,15 @@ pub proof fn copies_change_no_unguarded_fix(
   copies_change_no_crossings(log, longer, rules_for(at, settings, waiver))
 }
 
-// Both lists keep the same sightings, so they have the same crossings, and those are in order.
 proof fn copies_change_no_crossings(log: [Sighting], longer: [Sighting], rules: Rules) {
   require adds_only_copies(log, longer)
 
   claim identical(screen(log, rules).crossings, screen(longer, rules).crossings)
 
+  // Both lists keep the same sightings.
   copies_are_not_kept(log, longer, rules)
 
-  // Each list has all of the other's crossings.
+  // So each has all of the other's crossings, and in the same order.
   kept_sightings_keep_crossings(log, longer, rules)
   kept_sightings_keep_crossings(longer, log, rules)
 
