@@ -8,12 +8,17 @@ None.
 2. The crossing angle of two bearings is the same in either order, and never exceeds 900 tenths.
 3. Without the opt-out, no fix uses a crossing under fifteen degrees.
 4. Without the opt-out, no fix uses a bearing older than the fix window.
-5. A good pair of bearings is never thrown away, and I'm told of everything that was refused. A pair whose stations are too close together, or that has a repeat in it, isn't a good one.
+5. A good pair of bearings is never thrown away, and I'm told of everything that was refused. A pair whose stations are too close together, or that has a repeat or a bounced sighting in it, isn't a good one.
 6. A crossing is where both antennas pointed, and never behind one of them.
 7. No crossing counts twice, nothing is both used and refused, and each refusal's reason is true.
 8. The only way past rules 3 and 4 is marked as an opt-out, so that a program can ban it.
 9. No fix uses a crossing of two stations that are closer together than the least separation, even under the opt-out.
 10. Adding copies of its sightings to the end of a list never changes the position, the ellipse or the crossings.
+11. A sighting is refused as bounced only if it doesn't fit the fix, while all the other kept ones do, and are spread. At most two are refused so.
+12. A bounced sighting has no say. The position and ellipse are just what the list gives unchecked, without that sighting and its copies.
+13. Rules 1 to 10 hold for a checked fix too.
+
+README.md says what kept, fit and spread mean.
 
 ## Other rules
 - The caller states the window, and it may be of any length. So a long one lets old bearings in without the opt-out.
@@ -22,6 +27,10 @@ None.
 - Stations that are exactly the least separation apart are accepted. The distance is a straight line in floating point, with no margin, so a tie can round either way unless the coordinates are whole meters.
 - A sighting whose station isn't a finite position within a billion meters of the origin is refused.
 - Each sighting or pair is refused for one reason, and a pair that has a refused sighting in it isn't listed as well. A station that's off the grid is reported ahead of a bad time, and both ahead of a repeat. A pair that's too close together is reported as that, ahead of parallel, behind and shallow. A pair is only called shallow if nothing else is wrong with it.
-- Every sighting that isn't a repeat counts as independent of the others, and all have the same bearing error. No outlier is dropped for disagreeing with the rest. It widens the ellipse instead, and gains no weight by crossing another line close to a station.
+- Every sighting that isn't a repeat counts as independent of the others, and all have the same bearing error. Only a corrected fix drops an outlier for disagreeing with the rest. In any other it widens the ellipse instead, and gains no weight by crossing another line close to a station.
 - The ellipse doesn't use refused shallow pairs, even to widen itself, and the line stays at fifteen degrees whatever the bearing error.
 - The opt-out uses all that its waiver names, even when there's better data in the same list.
+- A bearing that's off by exactly the tolerance fits, and so does a station that's exactly the least separation from the position. Both allow a millionth, of a tenth or of a meter, so that rounding in the position doesn't decide a tie.
+- A fit is judged before the angle is rounded to a tenth. So with a tolerance of 60, a bearing that's 60.3 off doesn't fit, and may be refused as bounced by 60.
+- The three stations that make a group spread may be in any of its crossings, and needn't cross each other. The station of a sighting that's in no crossing doesn't count.
+- A bounced sighting's refusal stands where its pairs would have, in order of its index.
