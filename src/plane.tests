@@ -100,3 +100,13 @@ test "a coordinate that can't be worked with is off the grid" {
   expect not EastNorth { east: 0.0, north: bad }.is_on_grid()
   expect EastNorth { east: 1e9, north: -1e9 }.is_on_grid()
 }
+
+test "the angle between a bearing and an offset goes the short way round, from any direction" {
+  meters = each(0.001, 1000.0, 2e9)
+  for tenths in 0..3600 {
+    offset = EastNorth.toward(Bearing.wrap(tenths)) * meters
+    for turn in [0, 1, -1, 400, -400, 900, -901, 1799, -1799, 1800] {
+      expect tenths_between(Bearing.wrap(tenths + turn), offset).is_near(F64(turn.abs()), 1e-9)
+    }
+  }
+}
