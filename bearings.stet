@@ -2,6 +2,8 @@
 
 pub module
 
+import ./src/agreement
+import ./src/checking { Check }
 import ./src/compass
 import ./src/ellipse
 import ./src/estimate
@@ -19,6 +21,8 @@ pub type Refusal = screening.Refusal
 pub type Waiver = screening.Waiver
 pub type Ellipse = ellipse.Ellipse
 pub type BearingError = estimate.BearingError
+pub type Tolerance = agreement.Tolerance
+pub type Verdict = checking.Verdict
 
 pub type Window = Duration where it >= 0s
 
@@ -33,6 +37,9 @@ pub data Settings {
   bearing_error: BearingError,
   // Two stations that are closer together than this count as one spot, and make no crossing.
   least_separation: Separation = 20,
+  // Stating one asks for a check for bounced bearings. It's how far a bearing may point from the
+  // position, in tenths of a degree, and three times the bearing error is a good choice.
+  tolerance: Tolerance? = none,
 }
 
 pub type Fix {
@@ -45,6 +52,8 @@ pub type Fix {
   pub readonly refusals: List<Refusal>,
   // The guards that were off when the fix was made, whether or not that let anything in.
   pub readonly waiver: Waiver,
+  // What the check for bounced bearings found, if the settings asked for one.
+  pub readonly verdict: Verdict,
 }
   // Whichever function makes a fix, it rests on two places at least, and can't hide a shallow
   // crossing behind a waiver that doesn't name one.
@@ -114,16 +123,26 @@ pub restricted fn locate_unguarded(
 
 fn make_fix(sightings: [Sighting], at: Moment, settings: Settings, waiver: Waiver) -> Fix {
   rules = Rules { at, window: settings.window, least_separation: settings.least_separation, waiver }
+  fix = unchecked_fix(sightings, rules, settings.bearing_error)
+  tolerance = settings.tolerance else return fix
+
+  check = Check { tolerance, least_separation: settings.least_separation }
+  verdict = check.judge(screening.kept_sightings(sightings, rules), fix.crossings, fix.position)
+  Fix { ..fix, verdict }
+}
+
+fn unchecked_fix(sightings: [Sighting], rules: Rules, bearing_error: BearingError) -> Fix {
   screened = screening.screen(sightings, rules)
   if screened.crossings.is_empty() { fail NoFix { refusals: screened.refusals } }
 
-  found = estimate.from_crossings(screened.crossings, settings.bearing_error)
+  found = estimate.from_crossings(screened.crossings, bearing_error)
   Fix {
     position: found.position,
     ellipse: found.ellipse,
     crossings: screened.crossings,
     refusals: screened.refusals,
-    waiver,
+    waiver: rules.waiver,
+    verdict: :unchecked,
   }
 }
 

@@ -102,6 +102,18 @@ pub fn screen(sightings: [Sighting], rules: Rules) -> Screened {
   Screened { crossings, refusals }
 }
 
+// A sighting that isn't off the grid, after the fix, stale or a repeat, with its index.
+pub data Kept { index: Size, sighting: Sighting }
+
+pub fn kept_sightings(sightings: [Sighting], rules: Rules) -> List<Kept> {
+  var kept = List<Kept>()
+  for index, reason in judge_sightings(sightings, rules) {
+    if reason is none { kept.push(Kept { index, sighting: sightings[index] }) }
+  }
+
+  kept
+}
+
 // Returns each sighting's refusal, or none if it may be paired.
 fn judge_sightings(sightings: [Sighting], rules: Rules) -> List<Refusal?> {
   claim result.size == sightings.size

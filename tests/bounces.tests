@@ -1,0 +1,94 @@
+// The check for bounced bearings, on cases that were worked out beforehand.
+import bearings { Fix, NoFix, Settings, Sighting, locate, locate_unguarded }
+import /src/samples { logged, noon }
+
+const unchecked = Settings { window: 10m, bearing_error: 20 }
+const checked = Settings { ..unchecked, tolerance: 60 }
+
+// The animal is at the origin. X bounced, and should have been 450.
+const a = logged(0.0, -1000.0, 0)
+const b = logged(1000.0, 0.0, 2700)
+const c = logged(-1000.0, 1000.0, 1350)
+const x = logged(-1000.0, -1000.0, 850)
+const beside_a = logged(5.0, -1000.0, 0)
+
+fn is_at(fix: Fix, east: F64, north: F64) -> Bool {
+  fix.position.east.is_near(east, 0.05) and fix.position.north.is_near(north, 0.05)
+}
+
+fn has_axes(fix: Fix, semi_major: F64, semi_minor: F64) -> Bool {
+  fix.ellipse.semi_major.is_near(semi_major, 0.05)
+    and fix.ellipse.semi_minor.is_near(semi_minor, 0.05)
+}
+
+fn is_as_unchecked(fix: Fix, sightings: [Sighting], least_separation: Size = 20) -> Bool {
+  plain = locate(sightings, noon, Settings { ..unchecked, least_separation })
+  plain.verdict == :unchecked
+    and fix.position == plain.position
+    and fix.ellipse == plain.ellipse
+    and fix.crossings == plain.crossings
+    and fix.refusals == plain.refusals
+}
+
+test "three bearings that agree are confirmed" {
+  fix = locate([a, b, c], noon, checked)
+  expect fix.verdict == :confirmed and fix.refusals.is_empty()
+  expect is_at(fix, 0.0, 0.0) and has_axes(fix, 85.4, 69.8) and is_as_unchecked(fix, [a, b, c])
+}
+
+test "bearings from only two places are unconfirmed" {
+  two = locate([a, b], noon, checked)
+  expect two.verdict == :unconfirmed and is_at(two, 0.0, 0.0)
+
+  three = locate([a, b, beside_a], noon, checked)
+  expect three.verdict == :unconfirmed and is_at(three, 2.5, 0.0)
+  expect three.refusals == [:too_close(0, 2)]
+
+  no_separation = Settings { ..checked, least_separation: 0 }
+  expect locate([a, b, beside_a], noon, no_separation).verdict == :confirmed
+}
+
+test "a bounce sways a fix that's unchecked, or whose tolerance is wide enough for it" {
+  fix = locate([a, b, c, x], noon, unchecked)
+  expect fix.verdict == :unchecked and is_at(fix, 41.3, -318.1)
+  expect fix.ellipse.semi_major.is_near(768.0, 0.05) and fix.refusals == [:behind(1, 3)]
+
+  wide = locate([a, b, c, x], noon, Settings { ..checked, tolerance: 450 })
+  expect wide.verdict == :confirmed and is_as_unchecked(wide, [a, b, c, x])
+}
+
+test "three bearings that disagree can't say which one bounced" {
+  stale_c = Sighting { ..c, taken: noon - 11m }
+  fix = locate([a, b, stale_c, x], noon, checked)
+  expect fix.verdict == :disputed and is_at(fix, 0.0, -430.5)
+  expect fix.refusals == [:behind(1, 3), :stale(2)] and is_as_unchecked(fix, [a, b, stale_c, x])
+}
+
+test "a sighting that's in no crossing has to fit too" {
+  fix = locate([a, b, logged(-1000.0, -1000.0, 2250)], noon, checked)
+  expect fix.crossings.size == 1 and fix.verdict == :disputed
+}
+
+test "a sighting that's refused for another reason needn't fit" {
+  refused = each(
+    Sighting { ..x, taken: noon - 11m },
+    Sighting { ..x, taken: noon + 1s },
+    logged(F64.nan(), 0.0, 0),
+  )
+
+  expect locate([a, refused, b, c], noon, checked).verdict == :confirmed
+}
+
+test "the opt-out checks what it lets in" {
+  shallow = [a, logged(-87.5, -1000.0, 50), logged(87.5, -1000.0, 3550)]
+  expect locate_unguarded(shallow, noon, checked, :shallow).verdict == :confirmed
+
+  stale = [a, b, Sighting { ..c, taken: noon - 11m }]
+  expect locate_unguarded(stale, noon, checked, :shallow).verdict == :unconfirmed
+  expect locate_unguarded(stale, noon, checked, :stale).verdict == :confirmed
+}
+
+test "a check makes no fix where there was none" {
+  expect locate([], noon, checked) fails NoFix { refusals: [] }
+  expect locate([b, x, x], noon, checked) fails NoFix { refusals: [:behind(0, 1), :repeat(2, 1)] }
+}
