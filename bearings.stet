@@ -18,6 +18,7 @@ pub type Sighting = screening.Sighting
 pub type Crossing = screening.Crossing
 pub type Leg = screening.Leg
 pub type Refusal = screening.Refusal
+pub type Miss = screening.Miss
 pub type Waiver = screening.Waiver
 pub type Ellipse = ellipse.Ellipse
 pub type BearingError = estimate.BearingError

@@ -13,12 +13,16 @@ pub data Leg { index: Size, sighting: Sighting, range: F64 }
 
 pub data Crossing { first: Leg, second: Leg, angle: CrossingAngle, point: EastNorth }
 
-// Why a sighting or a pair was left out. The numbers are indexes in the caller's list.
+// How far a bearing points from a position, in tenths of a degree.
+pub type Miss = Int where 0 <= it <= 1800
+
+// Why a sighting or a pair was left out. Each Size is an index in the caller's list.
 pub type Refusal =
   | off_grid(Size)
   | after_fix(Size)
   | stale(Size)
   | repeat(Size, Size)  // The copy, and then the first sighting that it repeats.
+  | bounced(Size, Miss)
   | too_close(Size, Size)
   | parallel(Size, Size)
   | behind(Size, Size)
@@ -31,6 +35,7 @@ pub Refusal is Shown {
       :after_fix(i) => "sighting {i} was taken after the time of the fix"
       :stale(i) => "sighting {i} is older than the fix window"
       :repeat(i, first) => "sighting {i} repeats sighting {first}"
+      :bounced(i, miss) => "sighting {i} bounced, and points {miss / 10}.{miss % 10}° from the fix"
       :too_close(i, j) => "sightings {i} and {j} were taken too close together"
       :parallel(i, j) => "sightings {i} and {j} are parallel"
       :behind(i, j) => "sightings {i} and {j} cross at or behind a station"
@@ -48,7 +53,14 @@ pub table Waiver    | accepts_shallow: Bool | accepts_stale: Bool {
 }
 
 // What a fix is held to.
-pub data Rules { at: Moment, window: Duration, least_separation: Int, waiver: Waiver = :nothing }
+pub data Rules {
+  at: Moment,
+  window: Duration,
+  least_separation: Int,
+  waiver: Waiver = :nothing,
+  // The sightings that a check has found to have bounced, by their indexes.
+  bounced: Map<Int, Miss> = Map(),
+}
 
 pub data Screened { crossings: List<Crossing>, refusals: List<Refusal> }
 
@@ -108,7 +120,9 @@ pub data Kept { index: Size, sighting: Sighting }
 pub fn kept_sightings(sightings: [Sighting], rules: Rules) -> List<Kept> {
   var kept = List<Kept>()
   for index, reason in judge_sightings(sightings, rules) {
-    if reason is none { kept.push(Kept { index, sighting: sightings[index] }) }
+    if reason is none | some(:bounced(_, _)) {
+      kept.push(Kept { index, sighting: sightings[index] })
+    }
   }
 
   kept
@@ -134,7 +148,8 @@ fn judge_sightings(sightings: [Sighting], rules: Rules) -> List<Refusal?> {
     } else if kept.first_where(k => sightings[k] == sighting) is some(first) {
       reasons.push(:repeat(i, first))
     } else {
-      reasons.push(none)
+      // One that bounced is still kept, so that its copies can't take its place.
+      reasons.push(if rules.bounced.get(i) is some(miss) { :bounced(i, miss) } else { none })
       kept.push(i)
     }
   }
@@ -201,6 +216,11 @@ pub spec fn is_kept(sightings: [Sighting], rules: Rules, i: Int) -> Bool {
     and every earlier in 0..i { not is_same_reading(sightings[earlier], sightings[i]) }
 }
 
+// The sighting at this index is kept, and didn't bounce.
+pub spec fn may_pair(sightings: [Sighting], rules: Rules, i: Int) -> Bool {
+  is_kept(sightings, rules, i) and not rules.bounced.has(i)
+}
+
 pub spec fn is_far_enough(a: Sighting, b: Sighting, rules: Rules) -> Bool {
   (b.station - a.station).length() >= F64(rules.least_separation)
 }
@@ -220,8 +240,8 @@ pub spec fn is_sound(crossing: Crossing, sightings: [Sighting], rules: Rules) ->
   first.index < second.index < sightings.size
     and identical(first.sighting, sightings[first.index])
     and identical(second.sighting, sightings[second.index])
-    and is_kept(sightings, rules, first.index)
-    and is_kept(sightings, rules, second.index)
+    and may_pair(sightings, rules, first.index)
+    and may_pair(sightings, rules, second.index)
     and is_far_enough(first.sighting, second.sighting, rules)
     and is_wide_enough(first.sighting, second.sighting, rules)
     and crossing.angle == first.sighting.bearing.crossing_angle(second.sighting.bearing)
@@ -240,8 +260,8 @@ pub spec fn is_justified(refusal: Refusal, sightings: [Sighting], rules: Rules) 
   if not (0 <= i <= j < sightings.size) { return false }
   a = sightings[i]
   b = sightings[j]
-  is_kept_pair = i < j and is_kept(sightings, rules, i) and is_kept(sightings, rules, j)
-  is_apart_pair = is_kept_pair and is_far_enough(a, b, rules)
+  is_pair = i < j and may_pair(sightings, rules, i) and may_pair(sightings, rules, j)
+  is_apart_pair = is_pair and is_far_enough(a, b, rules)
   is_parallel = a.bearing.crossing_angle(b.bearing) == 0
   match refusal {
     :off_grid(_) => not a.station.is_on_grid()
@@ -251,7 +271,8 @@ pub spec fn is_justified(refusal: Refusal, sightings: [Sighting], rules: Rules) 
       and first < i
       and is_kept(sightings, rules, first)
       and is_same_reading(sightings[first], a)
-    :too_close(_, _) => is_kept_pair and not is_far_enough(a, b, rules)
+    :bounced(_, miss) => is_kept(sightings, rules, i) and rules.bounced.get(i) == miss
+    :too_close(_, _) => is_pair and not is_far_enough(a, b, rules)
     :parallel(_, _) => is_apart_pair and is_parallel
     :behind(_, _) => is_apart_pair and not is_parallel and meeting_of(a, b) is none
     :shallow(_, _) => is_apart_pair
@@ -262,16 +283,16 @@ pub spec fn is_justified(refusal: Refusal, sightings: [Sighting], rules: Rules) 
 }
 
 spec fn is_judged_rightly(reason: Refusal?, sightings: [Sighting], rules: Rules, i: Int) -> Bool {
-  refusal = reason else return is_kept(sightings, rules, i)
+  refusal = reason else return may_pair(sightings, rules, i)
   subject_of(refusal) == (i, i)
     and is_justified(refusal, sightings, rules)
-    and not is_kept(sightings, rules, i)
+    and not may_pair(sightings, rules, i)
 }
 
 // The indexes of what's refused. For a single sighting, they're the same.
 spec fn subject_of(refusal: Refusal) -> (Int, Int) {
   match refusal {
-    :off_grid(i) | :after_fix(i) | :stale(i) | :repeat(i, _) => (i, i)
+    :off_grid(i) | :after_fix(i) | :stale(i) | :repeat(i, _) | :bounced(i, _) => (i, i)
     :too_close(i, j) | :parallel(i, j) | :behind(i, j) | :shallow(i, j) => (i, j)
   }
 }
@@ -320,7 +341,7 @@ pub spec fn is_accounted_for(
   i: Size,
 ) -> Bool {
   if i >= sightings.size { return false }
-  if not is_kept(sightings, rules, i) {
+  if not may_pair(sightings, rules, i) {
     return screened.refusals.any(refusal => subject_of(refusal) == (i, i))
   }
 
@@ -337,7 +358,7 @@ pub spec fn is_pair_accounted_for(
   if i >= sightings.size or j >= sightings.size { return false }
   a = sightings[i]
   b = sightings[j]
-  if not is_kept(sightings, rules, j) {
+  if not may_pair(sightings, rules, j) {
     true
   } else if not is_far_enough(a, b, rules) {
     screened.refusals.has(:too_close(i, j))

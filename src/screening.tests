@@ -100,6 +100,14 @@ test "off the grid, after the fix and stale are reported ahead of a repeat" {
   expect screen([aimed(0, age: 11m); 2], rules).refusals == [:stale(0), :stale(1)]
 }
 
+test "a sighting that bounced is refused in place of its pairs, and its copies are still repeats" {
+  sightings = [aimed(0), aimed(100), aimed(900), aimed(1800), aimed(900), aimed(2750)]
+  screened = screen(sightings, Rules { ..rules, bounced: Map.of_pairs([(2, Miss(400))]) })
+  expect pairs(screened) == [(0, 5), (1, 5), (3, 5)]
+  expect screened.refusals
+    == [:shallow(0, 1), :parallel(0, 3), :shallow(1, 3), :bounced(2, 400), :repeat(4, 2)]
+}
+
 type Minutes = Int where -2 <= it <= 13
 data Plan { bearing: Bearing, age: Minutes, is_backward: Bool }
 
@@ -164,6 +172,7 @@ test "each refusal names its sightings" {
     :shallow(0, 6),
     :too_close(0, 7),
     :repeat(8, 0),
+    :bounced(9, 405),
   ]
 
   expect refusals.map(refusal => "{refusal}") == [
@@ -175,5 +184,6 @@ test "each refusal names its sightings" {
     "sightings 0 and 6 cross at less than 15°",
     "sightings 0 and 7 were taken too close together",
     "sighting 8 repeats sighting 0",
+    "sighting 9 bounced, and points 40.5° from the fix",
   ]
 }
