@@ -80,7 +80,7 @@ NoFix is Shown {
 
 // Estimates where the animal was at the given time. It leaves out every bearing that's older than
 // the window or repeats an earlier one, and every pair that's from one spot or crosses at less than
-// 15 degrees.
+// 15 degrees. If the settings state a tolerance, it also checks for bearings that bounced.
 pub fn locate(sightings: [Sighting], at: Moment, settings: Settings) -> Fix fails NoFix {
   claim if succeeds {
     every crossing in result.crossings {
@@ -127,9 +127,18 @@ fn make_fix(sightings: [Sighting], at: Moment, settings: Settings, waiver: Waive
   fix = unchecked_fix(sightings, rules, settings.bearing_error)
   tolerance = settings.tolerance else return fix
 
-  check = Check { tolerance, least_separation: settings.least_separation }
-  verdict = check.judge(screening.kept_sightings(sightings, rules), fix.crossings, fix.position)
-  Fix { ..fix, verdict }
+  check = Check {
+    tolerance,
+    least_separation: settings.least_separation,
+    bearing_error: settings.bearing_error,
+  }
+
+  finding = check.judge(screening.kept_sightings(sightings, rules), fix.crossings, fix.position)
+  if finding.verdict is not :corrected { return Fix { ..fix, verdict: finding.verdict } }
+
+  rest =
+    unchecked_fix(sightings, Rules { ..rules, bounced: finding.bounced }, settings.bearing_error)
+  Fix { ..rest, verdict: :corrected }
 }
 
 fn unchecked_fix(sightings: [Sighting], rules: Rules, bearing_error: BearingError) -> Fix {

@@ -2,7 +2,7 @@
 // come from enough places for a bounce to show.
 import bitset { BitSet }
 import ./plane { EastNorth }
-import ./screening { Crossing, Sighting }
+import ./screening { Crossing, Miss, Sighting }
 
 // A position has been rounded on the way, so a fit allows this much more, in meters or in tenths.
 // Without the margin, rounding would decide about a sighting that's right on a limit.
@@ -21,6 +21,12 @@ pub fn fits(
   offset = position - sighting.station
   plane.tenths_between(sighting.bearing, offset) <= F64(tolerance) + margin
     or offset.length() <= F64(least_separation) + margin
+}
+
+// How far the sighting points from the position, to the nearest tenth.
+pub fn miss(sighting: Sighting, position: EastNorth) -> Miss {
+  tenths = plane.tenths_between(sighting.bearing, position - sighting.station)
+  tenths.round().to_int(0, 1800) else panic("the position is finite")
 }
 
 // True if the crossings use three different stations, each far enough from the other two.

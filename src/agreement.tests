@@ -18,6 +18,12 @@ test "the angle isn't rounded before it's judged" {
   expect fits(aimed(0), animal + EastNorth { east: 104.57, north: 0.0 }, 60, 20)
 }
 
+test "a miss is rounded to the nearest tenth" {
+  expect miss(aimed(0), animal + EastNorth { east: each(105.63, 104.57, -104.57), north: 0.0 })
+    == 60
+  for tenths in 0..3600 { expect miss(turned(aimed(tenths), 1800), animal) == 1800 }
+}
+
 test "a bearing that's read off the back of the antenna never fits" {
   expect not fits(turned(aimed(each(0, 450, 2700)), 1800), animal, 900, 20)
 }

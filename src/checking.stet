@@ -1,21 +1,96 @@
-// Checks whether the sightings agree on a fix.
-import ./agreement { Tolerance }
+// Checks whether the sightings agree on a fix, and if they don't, looks for the ones that bounced.
+import ./agreement { Tolerance, is_spread }
+import ./estimate { BearingError }
 import ./plane { EastNorth }
-import ./screening { Crossing, Kept }
+import ./screening { Crossing, Kept, Miss }
+
+// No way is looked for among more kept sightings than this.
+const most_searched = 40
 
 pub type Verdict =
-  | unchecked    // No tolerance was stated.
-  | confirmed    // The sightings agree, and are spread.
-  | unconfirmed  // They agree, but aren't spread, so a bounce could go unseen.
-  | disputed     // They don't agree.
+  // No tolerance was stated.
+  | unchecked
+  // The sightings agree, and are spread.
+  | confirmed
+  // They agree, but aren't spread, so a bounce could go unseen.
+  | unconfirmed
+  // They don't agree, and there's just one way to mend that. The fix is made from the rest.
+  | corrected
+  // They don't agree, and there's no way to mend that, or more than one. It holds the suspects,
+  // which are the indexes that any way leaves out, in order.
+  | disputed(List<Size>)
+
+// The one or two sightings to leave out so that the rest agree and are spread. The key is a
+// sighting's index, and the value is how far it points from the rest's position.
+type Way = Map<Int, Miss>
+
+// Nothing has bounced unless the verdict is corrected.
+pub data Finding { verdict: Verdict, bounced: Way = Way() }
 
 // What a check goes by.
-pub data Check { tolerance: Tolerance, least_separation: Int }
+pub data Check { tolerance: Tolerance, least_separation: Int, bearing_error: BearingError }
 
 // The crossings and the position are the ones that all the kept sightings give.
-pub fn Check.judge(self, kept: [Kept], crossings: [Crossing], position: EastNorth) -> Verdict {
-  if not kept.all(member => @fits(member, position)) { return :disputed }
-  if agreement.is_spread(crossings, @least_separation) { :confirmed } else { :unconfirmed }
+pub fn Check.judge(self, kept: [Kept], crossings: [Crossing], position: EastNorth) -> Finding {
+  if kept.all(member => @fits(member, position)) {
+    verdict: Verdict = if is_spread(crossings, @least_separation) {
+      :confirmed
+    } else {
+      :unconfirmed
+    }
+
+    return Finding { verdict }
+  }
+
+  ways = @ways(kept, crossings)
+  if ways is [only] { return Finding { verdict: :corrected, bounced: only } }
+
+  suspects = kept.map(member => member.index).filter(index => ways.any(way => way.has(index)))
+  Finding { verdict: :disputed(suspects) }
+}
+
+fn Check.ways(self, kept: [Kept], crossings: [Crossing]) -> List<Way> {
+  var ways = List<Way>()
+  if kept.size > most_searched { return ways }
+
+  for member in kept {
+    if @way_without([member.index], kept, crossings) is some(way) { ways.push(way) }
+  }
+
+  // Ways that leave out two count only if no way leaves out one.
+  if not ways.is_empty() { return ways }
+
+  for i, first in kept {
+    for second in kept[i + 1..] {
+      if @way_without([first.index, second.index], kept, crossings) is some(way) { ways.push(way) }
+    }
+  }
+
+  ways
+}
+
+// Returns none unless leaving out the sightings at these indexes is a way.
+fn Check.way_without(self, left_out: [Size], kept: [Kept], crossings: [Crossing]) -> Way? {
+  // Each pair is screened by itself, so these are the crossings that the rest would make alone.
+  rest = crossings.filter(crossing => {
+    not left_out.has(crossing.first.index) and not left_out.has(crossing.second.index)
+  })
+
+  if not is_spread(rest, @least_separation) { return none }
+
+  position = estimate.from_crossings(rest, @bearing_error).position
+  var way = Way()
+  for member in kept {
+    is_left_out = left_out.has(member.index)
+
+    // All the rest have to fit, and none that's left out may.
+    if @fits(member, position) == is_left_out { return none }
+    if is_left_out {
+      way[member.index] = agreement.miss(member.sighting, position)
+    }
+  }
+
+  way
 }
 
 fn Check.fits(self, member: Kept, position: EastNorth) -> Bool {

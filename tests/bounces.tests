@@ -60,13 +60,13 @@ test "a bounce sways a fix that's unchecked, or whose tolerance is wide enough f
 test "three bearings that disagree can't say which one bounced" {
   stale_c = Sighting { ..c, taken: noon - 11m }
   fix = locate([a, b, stale_c, x], noon, checked)
-  expect fix.verdict == :disputed and is_at(fix, 0.0, -430.5)
+  expect fix.verdict == :disputed([]) and is_at(fix, 0.0, -430.5)
   expect fix.refusals == [:behind(1, 3), :stale(2)] and is_as_unchecked(fix, [a, b, stale_c, x])
 }
 
 test "a sighting that's in no crossing has to fit too" {
   fix = locate([a, b, logged(-1000.0, -1000.0, 2250)], noon, checked)
-  expect fix.crossings.size == 1 and fix.verdict == :disputed
+  expect fix.crossings.size == 1 and fix.verdict == :disputed([])
 }
 
 test "a sighting that's refused for another reason needn't fit" {
@@ -91,4 +91,90 @@ test "the opt-out checks what it lets in" {
 test "a check makes no fix where there was none" {
   expect locate([], noon, checked) fails NoFix { refusals: [] }
   expect locate([b, x, x], noon, checked) fails NoFix { refusals: [:behind(0, 1), :repeat(2, 1)] }
+}
+
+fn pairs(fix: Fix) -> List<(Int, Int)> {
+  fix.crossings.map(crossing => (Int(crossing.first.index), Int(crossing.second.index)))
+}
+
+fn is_corrected_to_abc(fix: Fix) -> Bool {
+  good = locate([a, b, c], noon, unchecked)
+  fix.verdict == :corrected and fix.position == good.position and fix.ellipse == good.ellipse
+}
+
+test "one bounce among four bearings is left out" {
+  fix = locate([a, b, c, x], noon, checked)
+  expect is_corrected_to_abc(fix) and pairs(fix) == [(0, 1), (0, 2), (1, 2)]
+  expect fix.refusals == [:bounced(3, 400)]
+}
+
+test "the copies of a bounce are still its repeats, and indexes are the caller's" {
+  fix = locate([x, a, x, b, c, x], noon, checked)
+  expect is_corrected_to_abc(fix) and pairs(fix) == [(1, 3), (1, 4), (3, 4)]
+  expect fix.refusals == [:bounced(0, 400), :repeat(2, 0), :repeat(5, 0)]
+}
+
+// The last was read off the back of the antenna.
+const two_bounces: List<Sighting> = [
+  a,
+  b,
+  c,
+  x,
+  logged(1000.0, 1000.0, 2250),
+  logged(1000.0, -1000.0, 1350),
+]
+
+test "two bounces are left out" {
+  fix = locate(two_bounces, noon, checked)
+  expect fix.verdict == :corrected and is_at(fix, 0.0, 0.0) and has_axes(fix, 69.8, 69.8)
+  expect fix.refusals == [:bounced(3, 400), :bounced(5, 1800)]
+}
+
+test "three bounces are too many to leave out" {
+  sightings = two_bounces + [logged(0.0, 1000.0, 2500)]
+  fix = locate(sightings, noon, checked)
+  expect fix.verdict == :disputed([]) and is_at(fix, -204.8, -136.3)
+  expect is_as_unchecked(fix, sightings)
+}
+
+test "if leaving out either of two would do, both are suspects and neither is refused" {
+  sightings = [a, logged(0.0, 1000.0, 1800), b, logged(-1000.0, 0.0, 600)]
+  fix = locate(sightings, noon, checked)
+  expect fix.verdict == :disputed([2, 3]) and is_at(fix, 0.0, 267.9)
+  expect is_as_unchecked(fix, sightings)
+}
+
+test "it's no way if the rest aren't spread" {
+  sightings = [a, b, beside_a, x]
+  fix = locate(sightings, noon, checked)
+  expect fix.verdict == :disputed([]) and is_at(fix, 2.5, -429.4)
+
+  closer = locate(sightings, noon, Settings { ..checked, least_separation: 5 })
+  expect closer.verdict == :disputed([1, 3]) and is_as_unchecked(closer, sightings, 5)
+}
+
+test "a stale bearing that the opt-out lets in helps to find a bounce" {
+  fix = locate_unguarded([a, b, Sighting { ..c, taken: noon - 11m }, x], noon, checked, :stale)
+  expect is_corrected_to_abc(fix) and pairs(fix) == [(0, 1), (0, 2), (1, 2)]
+  expect fix.refusals == [:bounced(3, 400)] and fix.waiver == :stale
+}
+
+// A, B, C and X, and then A, B and C in turn, each a second older than the last.
+fn long_log(more: Size) -> List<Sighting> {
+  [a, b, c, x]
+    + List.filled_by(more, i => Sighting { ..[a, b, c][i % 3], taken: noon - (i + 1) * 1s })
+}
+
+test "a way is looked for among 40 kept sightings, however many others there are" {
+  others = each<List<Sighting>>([], [a, x, Sighting { ..b, taken: noon - 11m }])
+  fix = locate(long_log(36) + others, noon, checked)
+  expect fix.verdict == :corrected and is_at(fix, 0.0, 0.0)
+  expect fix.refusals.filter(refusal => refusal is :bounced(_, _)) == [:bounced(3, 400)]
+}
+
+test "no way is looked for among 41, but they can still be confirmed" {
+  fix = locate(long_log(37), noon, checked)
+  expect fix.verdict == :disputed([]) and is_at(fix, 7.1, -24.5)
+  expect is_as_unchecked(fix, long_log(37))
+  expect locate(long_log(38).filter(sighting => sighting != x), noon, checked).verdict == :confirmed
 }
