@@ -123,6 +123,17 @@ test "any stations give a finite fix or none" (
   expect is_well_formed(fix)
 }
 
+test "any stations give a finite fix or none when they're checked" (
+  taken: List<(EastNorth, Bearing)>,
+  tolerance: Tolerance,
+) {
+  strays = taken.map(((station, bearing)) => Sighting { station, bearing, taken: noon })
+  good = each<List<Sighting>>([], [aimed(0), aimed(1200), aimed(2400)])
+  checked = Settings { ..settings, tolerance, least_separation: each(0, 20) }
+  fix = locate_unguarded(good + strays, noon, checked, :shallow) catch _ { return }
+  expect is_well_formed(fix)
+}
+
 test "the most extreme geometry gives a finite fix" {
   extreme = Settings { ..settings, bearing_error: each(1, Int.max_value()), least_separation: 0 }
   sightings = [aimed(0, each(0.01, 9e8)), aimed(each(1, 900, 1799), each(0.01, 9e8))]
