@@ -3,10 +3,11 @@
 pub module
 
 import ./src/agreement
-import ./src/checking { Check }
+import ./src/checking { Check, Finding }
 import ./src/compass
 import ./src/ellipse
 import ./src/estimate
+import ./src/lemmas
 import ./src/plane
 import ./src/screening { Rules }
 
@@ -97,7 +98,7 @@ pub fn locate(sightings: [Sighting], at: Moment, settings: Settings) -> Fix fail
   spec rules = rules_for(at, settings, :nothing)
   claim fails == screening.screen(sightings, rules).crossings.is_empty()
   claim if fails NoFix { refusals } { refusals == screening.screen(sightings, rules).refusals }
-  claim if succeeds { follows(result, sightings, rules, settings.bearing_error) }
+  claim if succeeds { follows(result, sightings, rules, settings) }
 
   make_fix(sightings, at, settings, :nothing)
 }
@@ -117,12 +118,16 @@ pub restricted fn locate_unguarded(
   spec rules = rules_for(at, settings, waiver)
   claim fails == screening.screen(sightings, rules).crossings.is_empty()
   claim if fails NoFix { refusals } { refusals == screening.screen(sightings, rules).refusals }
-  claim if succeeds { follows(result, sightings, rules, settings.bearing_error) }
+  claim if succeeds { follows(result, sightings, rules, settings) }
 
   make_fix(sightings, at, settings, waiver)
 }
 
 fn make_fix(sightings: [Sighting], at: Moment, settings: Settings, waiver: Waiver) -> Fix {
+  claim if succeeds {
+    follows(result, sightings, rules_for(at, settings, waiver), settings)
+  }
+
   rules = Rules { at, window: settings.window, least_separation: settings.least_separation, waiver }
   fix = unchecked_fix(sightings, rules, settings.bearing_error)
   tolerance = settings.tolerance else return fix
@@ -136,6 +141,8 @@ fn make_fix(sightings: [Sighting], at: Moment, settings: Settings, waiver: Waive
   finding = check.judge(screening.kept_sightings(sightings, rules), fix.crossings, fix.position)
   if finding.verdict is not :corrected { return Fix { ..fix, verdict: finding.verdict } }
 
+  // The rest are spread, so they do make a fix.
+  proof lemmas.bounces_drop_their_crossings(sightings, rules, finding.bounced)
   rest =
     unchecked_fix(sightings, Rules { ..rules, bounced: finding.bounced }, settings.bearing_error)
   Fix { ..rest, verdict: :corrected }
@@ -167,18 +174,43 @@ spec fn keeps_stations_apart(fix: Fix, settings: Settings) -> Bool {
   }
 }
 
-// The fix lists all that screening found, and its position and ellipse come from its listed
-// crossings alone.
-spec fn follows(
+// What the check finds in the fix that all the kept sightings give. A proof can only use the claims
+// of a call that's known to return, so this is none unless each of them does.
+internal spec fn finding_for(sightings: [Sighting], rules: Rules, settings: Settings) -> Finding? {
+  if not (screening.screen(sightings, rules) returns _) { return none }
+  tolerance = settings.tolerance else return Finding { verdict: :unchecked }
+
+  crossings = screening.screen(sightings, rules).crossings
+  bearing_error = settings.bearing_error
+  if crossings.is_empty() { return none }
+  if not (estimate.from_crossings(crossings, bearing_error) returns _) { return none }
+  if not (screening.kept_sightings(sightings, rules) returns _) { return none }
+
+  check = Check { tolerance, least_separation: settings.least_separation, bearing_error }
+  position = estimate.from_crossings(crossings, bearing_error).position
+  kept = screening.kept_sightings(sightings, rules)
+  if not (check.judge(kept, crossings, position) returns _) { return none }
+  check.judge(kept, crossings, position)
+}
+
+// The fix lists all that screening found once any bounces were left out, and its position and
+// ellipse come from its listed crossings alone.
+internal spec fn follows(
   fix: Fix,
   sightings: [Sighting],
   rules: Rules,
-  bearing_error: BearingError,
+  settings: Settings,
 ) -> Bool {
-  screened = screening.screen(sightings, rules)
+  finding = finding_for(sightings, rules, settings) else return false
+  final_rules = Rules { ..rules, bounced: finding.bounced }
+  if not (screening.screen(sightings, final_rules) returns _) { return false }
+
+  screened = screening.screen(sightings, final_rules)
+  bearing_error = settings.bearing_error
   identical(fix.crossings, screened.crossings)
     and fix.refusals == screened.refusals
     and fix.waiver == rules.waiver
+    and fix.verdict == finding.verdict
     and not fix.crossings.is_empty()
     and identical(fix.position, estimate.from_crossings(fix.crossings, bearing_error).position)
     and identical(fix.ellipse, estimate.from_crossings(fix.crossings, bearing_error).ellipse)

@@ -1,6 +1,158 @@
-// Laws that compare two calls. This isn't a pub module, so importers don't see it.
-import ./bearings { Fix, NoFix, Settings, Sighting, Waiver, locate, locate_unguarded, rules_for }
-import ./src/screening { Crossing, Rules, is_in_order, is_kept, screen }
+// Laws about what a check promises, and about copies. This isn't a pub module, so importers don't
+// see it.
+import ./bearings {
+  Fix, NoFix, Settings, Sighting, Waiver, finding_for, follows, locate, locate_unguarded, rules_for,
+}
+import ./src/agreement
+import ./src/checking { Check }
+import ./src/lemmas { is_bounced, is_subset, ordered_lists_match }
+import ./src/screening {
+  Crossing, Kept, Miss, Refusal, Rules, is_kept, is_rising, kept_sightings, screen,
+}
+
+// What the verdict promises of the fix that the caller gets, whatever the search did.
+spec fn is_rightly_checked(
+  fix: Fix,
+  sightings: [Sighting],
+  rules: Rules,
+  settings: Settings,
+) -> Bool {
+  screened = screen(sightings, rules)
+  is_unchanged = identical(fix.crossings, screened.crossings) and fix.refusals == screened.refusals
+  tolerance = settings.tolerance else return fix.verdict is :unchecked and is_unchanged
+
+  separation = settings.least_separation
+  is_spread = agreement.has_three_stations(fix.crossings, separation)
+
+  // A kept sighting is refused as bounced just if it doesn't fit.
+  blames_misfits = every i, sighting in sightings {
+    if is_kept(sightings, rules, i) {
+      is_bounced(fix.refusals, i) != agreement.fits(sighting, fix.position, tolerance, separation)
+    }
+  }
+
+  match fix.verdict {
+    :unchecked => false
+    :confirmed => is_unchanged and blames_misfits and is_spread
+    :unconfirmed => is_unchanged and blames_misfits
+    :corrected =>
+      blames_misfits and is_spread and leaves_out_one_or_two(fix, sightings, screened.crossings)
+    :disputed(_) => is_unchanged and not blames_misfits
+  }
+}
+
+spec fn leaves_out_one_or_two(fix: Fix, sightings: [Sighting], all: [Crossing]) -> Bool {
+  gives_misses = every refusal in fix.refusals {
+    if refusal is :bounced(i, miss) {
+      i < sightings.size and miss == agreement.miss(sightings[i], fix.position)
+    }
+  }
+
+  gives_misses
+    and has_one_or_two_bounces(fix.refusals)
+    and identical(fix.crossings, all.filter(crossing => {
+      not is_bounced(fix.refusals, crossing.first.index)
+        and not is_bounced(fix.refusals, crossing.second.index)
+    }))
+}
+
+spec fn has_one_or_two_bounces(refusals: [Refusal]) -> Bool {
+  has_three = any i: Int {
+    any j: Int {
+      any k: Int {
+        i < j < k
+          and is_bounced(refusals, i)
+          and is_bounced(refusals, j)
+          and is_bounced(refusals, k)
+      }
+    }
+  }
+
+  not has_three and any i: Int { is_bounced(refusals, i) }
+}
+
+pub proof fn verdicts_are_true(
+  sightings: [Sighting],
+  at: Moment,
+  settings: Settings,
+  waiver: Waiver,
+) {
+  claim if locate(sightings, at, settings) returns fix {
+    is_rightly_checked(fix, sightings, rules_for(at, settings, :nothing), settings)
+  }
+
+  claim if locate_unguarded(sightings, at, settings, waiver) returns fix {
+    is_rightly_checked(fix, sightings, rules_for(at, settings, waiver), settings)
+  }
+
+  if locate(sightings, at, settings) returns guarded {
+    verdict_is_true(guarded, sightings, rules_for(at, settings, :nothing), settings)
+  }
+
+  if locate_unguarded(sightings, at, settings, waiver) returns unguarded {
+    verdict_is_true(unguarded, sightings, rules_for(at, settings, waiver), settings)
+  }
+}
+
+proof fn verdict_is_true(fix: Fix, sightings: [Sighting], rules: Rules, settings: Settings) {
+  require identical(rules, rules_for(rules.at, settings, rules.waiver)),
+    follows(fix, sightings, rules, settings)
+
+  claim is_rightly_checked(fix, sightings, rules, settings)
+
+  finding = finding_for(sightings, rules, settings) else return
+  bounced = finding.bounced
+  all = screen(sightings, rules).crossings
+  final_rules = Rules { ..rules, bounced }
+  prove screen(sightings, final_rules) returns _
+  prove fix.refusals == screen(sightings, final_rules).refusals
+  prove identical(fix.refusals, screen(sightings, final_rules).refusals)
+  lemmas.bounces_are_reported(sightings, final_rules)
+  prove every i: Int {
+    is_bounced(fix.refusals, i) == (is_kept(sightings, final_rules, i) and bounced.has(i))
+  }
+
+  lemmas.bounces_drop_their_crossings(sightings, rules, bounced)
+  prove every i: Int { is_bounced(fix.refusals, i) == bounced.has(i) }
+  if fix.verdict is :corrected and settings.tolerance is some(tolerance) {
+    check = Check {
+      tolerance,
+      least_separation: settings.least_separation,
+      bearing_error: settings.bearing_error,
+    }
+
+    prove check.is_way(bounced, kept_sightings(sightings, rules), all)
+    prove every member in kept_sightings(sightings, rules) {
+      agreement.fits(member.sighting, fix.position, tolerance, settings.least_separation)
+        != bounced.has(member.index)
+    }
+
+    prove every index, miss in bounced {
+      0 <= index < sightings.size and miss == agreement.miss(sightings[index], fix.position)
+    }
+
+    way_has_one_or_two(fix.refusals, bounced)
+    prove leaves_out_one_or_two(fix, sightings, all)
+  } else {
+    prove bounced.is_empty()
+    prove identical(Rules { ..rules, bounced }, rules)
+  }
+}
+
+proof fn way_has_one_or_two(refusals: [Refusal], way: Map<Int, Miss>) {
+  require not way.is_empty()
+  require any a: Int {
+    any b: Int {
+      every index, _ in way { index == a or index == b }
+    }
+  }
+
+  require every i: Int { is_bounced(refusals, i) == way.has(i) }
+
+  claim has_one_or_two_bounces(refusals)
+
+  prove is_bounced(refusals, way.keys()[0])
+}
 
 // The longer list is the log, followed by any copies of its sightings, in any order.
 spec fn adds_only_copies(log: [Sighting], longer: [Sighting]) -> Bool {
@@ -15,6 +167,7 @@ spec fn is_same_answer(a: Fix, b: Fix) -> Bool {
   identical(a.position, b.position)
     and identical(a.ellipse, b.ellipse)
     and identical(a.crossings, b.crossings)
+    and a.verdict == b.verdict
 }
 
 // Copies neither make a fix nor spoil one, and they leave it just as it was.
@@ -32,7 +185,7 @@ pub proof fn copies_change_no_fix(
     is_same_answer(before, after)
   }
 
-  copies_change_no_crossings(log, longer, rules_for(at, settings, :nothing))
+  copies_change_no_check(log, longer, rules_for(at, settings, :nothing), settings)
 }
 
 pub proof fn copies_change_no_unguarded_fix(
@@ -53,7 +206,42 @@ pub proof fn copies_change_no_unguarded_fix(
     is_same_answer(before, after)
   }
 
-  copies_change_no_crossings(log, longer, rules_for(at, settings, waiver))
+  copies_change_no_check(log, longer, rules_for(at, settings, waiver), settings)
+}
+
+proof fn copies_change_no_check(
+  log: [Sighting],
+  longer: [Sighting],
+  rules: Rules,
+  settings: Settings,
+) {
+  require adds_only_copies(log, longer)
+
+  claim identical(screen(log, rules).crossings, screen(longer, rules).crossings)
+  claim if finding_for(log, rules, settings) is some(before)
+      and finding_for(longer, rules, settings) is some(after) {
+    corrected = Rules { ..rules, bounced: before.bounced }
+    identical(before, after)
+      and identical(screen(log, corrected).crossings, screen(longer, corrected).crossings)
+  }
+
+  // The check is given the same crossings and the same kept sightings.
+  copies_change_no_crossings(log, longer, rules)
+  copies_change_no_kept_sightings(log, longer, rules)
+
+  // So the same sightings are left out of both lists.
+  if finding_for(log, rules, settings) is some(finding) {
+    copies_change_no_crossings(log, longer, Rules { ..rules, bounced: finding.bounced })
+  }
+}
+
+proof fn copies_change_no_kept_sightings(log: [Sighting], longer: [Sighting], rules: Rules) {
+  require adds_only_copies(log, longer)
+
+  claim identical(kept_sightings(log, rules), kept_sightings(longer, rules))
+
+  copies_are_not_kept(log, longer, rules)
+  rising_lists_match(kept_sightings(log, rules), kept_sightings(longer, rules))
 }
 
 proof fn copies_change_no_crossings(log: [Sighting], longer: [Sighting], rules: Rules) {
@@ -78,12 +266,6 @@ spec fn keeps_all(a: [Sighting], b: [Sighting], rules: Rules) -> Bool {
   }
 }
 
-spec fn is_subset(a: [Crossing], b: [Crossing]) -> Bool {
-  every crossing in a {
-    any other in b { identical(crossing, other) }
-  }
-}
-
 proof fn copies_are_not_kept(log: [Sighting], longer: [Sighting], rules: Rules) {
   require adds_only_copies(log, longer)
 
@@ -96,10 +278,10 @@ proof fn kept_sightings_keep_crossings(a: [Sighting], b: [Sighting], rules: Rule
   claim is_subset(screen(a, rules).crossings, screen(b, rules).crossings)
 }
 
-proof fn ordered_lists_match(a: [Crossing], b: [Crossing]) {
-  require is_in_order(a, []), is_in_order(b, []), is_subset(a, b), is_subset(b, a)
+proof fn rising_lists_match(a: [Kept], b: [Kept]) {
+  require is_rising(a), is_rising(b), is_subset(a, b), is_subset(b, a)
 
   claim identical(a, b)
 
-  if a.size > 0 and b.size > 0 { ordered_lists_match(a[..a.size - 1], b[..b.size - 1]) }
+  if a.size > 0 and b.size > 0 { rising_lists_match(a[..a.size - 1], b[..b.size - 1]) }
 }

@@ -31,14 +31,21 @@ pub fn miss(sighting: Sighting, position: EastNorth) -> Miss {
 
 // True if the crossings use three different stations, each far enough from the other two.
 pub fn is_spread(crossings: [Crossing], least_separation: Int) -> Bool {
+  claim if result { has_three_stations(crossings, least_separation) }
+
   stations = stations_of(crossings)
 
   // For each station, the earlier ones that are apart from it. Trying every three in turn would
   // take many seconds over a long log from two spots.
   var earlier_apart = List<BitSet>()
   for i, station in stations {
+    invariant earlier_apart.size == i
+    invariant every k, set in earlier_apart { is_apart_from(set, stations, k, least_separation) }
+
     var apart = BitSet()
     for j in 0..i {
+      invariant is_apart_from(apart, stations, i, least_separation)
+
       if not are_apart(stations[j], station, least_separation) { continue }
       if earlier_apart[j].has_any(apart) { return true }
       apart.add(j)
@@ -56,6 +63,8 @@ fn are_apart(a: EastNorth, b: EastNorth, least_separation: Int) -> Bool {
 
 // The station of each sighting that's in some crossing.
 fn stations_of(crossings: [Crossing]) -> List<EastNorth> {
+  claim every station in result { is_used(station, crossings) }
+
   var seen = BitSet(), stations = List<EastNorth>()
   for crossing in crossings {
     if seen.add(crossing.first.index) { stations.push(crossing.first.sighting.station) }
@@ -63,4 +72,39 @@ fn stations_of(crossings: [Crossing]) -> List<EastNorth> {
   }
 
   stations
+}
+
+spec fn is_used(station: EastNorth, crossings: [Crossing]) -> Bool {
+  any crossing in crossings {
+    identical(station, crossing.first.sighting.station)
+      or identical(station, crossing.second.sighting.station)
+  }
+}
+
+spec fn is_two_places(a: EastNorth, b: EastNorth, least_separation: Int) -> Bool {
+  a != b and (b - a).length() >= F64(least_separation)
+}
+
+pub spec fn has_three_stations(crossings: [Crossing], least_separation: Int) -> Bool {
+  any a: EastNorth {
+    any b: EastNorth {
+      any c: EastNorth {
+        is_used(a, crossings)
+          and is_used(b, crossings)
+          and is_used(c, crossings)
+          and is_two_places(a, b, least_separation)
+          and is_two_places(a, c, least_separation)
+          and is_two_places(b, c, least_separation)
+      }
+    }
+  }
+}
+
+// The set only has the indexes of earlier stations that are apart from the one at `i`.
+spec fn is_apart_from(set: BitSet, stations: [EastNorth], i: Int, least_separation: Int) -> Bool {
+  every j: Int {
+    if set.has(j) {
+      0 <= j < i < stations.size and is_two_places(stations[j], stations[i], least_separation)
+    }
+  }
 }

@@ -2,6 +2,7 @@
 import ./agreement { Tolerance, is_spread }
 import ./estimate { BearingError }
 import ./plane { EastNorth }
+import ./lemmas { without }
 import ./screening { Crossing, Kept, Miss }
 
 // No way is looked for among more kept sightings than this.
@@ -32,6 +33,16 @@ pub data Check { tolerance: Tolerance, least_separation: Int, bearing_error: Bea
 
 // The crossings and the position are the ones that all the kept sightings give.
 pub fn Check.judge(self, kept: [Kept], crossings: [Crossing], position: EastNorth) -> Finding {
+  spec agrees = every member in kept { @fits(member, position) }
+  claim result.verdict is not :unchecked
+  claim (result.verdict is :confirmed) == (agrees and is_spread(crossings, @least_separation))
+  claim (result.verdict is :unconfirmed) == (agrees and not is_spread(crossings, @least_separation))
+  claim if result.verdict is :corrected {
+    kept.size <= 40 and @is_way(result.bounced, kept, crossings)
+  } else {
+    result.bounced.is_empty()
+  }
+
   if kept.all(member => @fits(member, position)) {
     verdict: Verdict = if is_spread(crossings, @least_separation) {
       :confirmed
@@ -50,6 +61,8 @@ pub fn Check.judge(self, kept: [Kept], crossings: [Crossing], position: EastNort
 }
 
 fn Check.ways(self, kept: [Kept], crossings: [Crossing]) -> List<Way> {
+  claim every way in result { kept.size <= 40 and @is_way(way, kept, crossings) }
+
   var ways = List<Way>()
   if kept.size > most_searched { return ways }
 
@@ -71,6 +84,13 @@ fn Check.ways(self, kept: [Kept], crossings: [Crossing]) -> List<Way> {
 
 // Returns none unless leaving out the sightings at these indexes is a way.
 fn Check.way_without(self, left_out: [Size], kept: [Kept], crossings: [Crossing]) -> Way? {
+  proved require 1 <= left_out.size <= 2
+  proved require every index in left_out {
+    any member in kept { member.index == index }
+  }
+
+  claim if result is some(way) { @is_way(way, kept, crossings) }
+
   // Each pair is screened by itself, so these are the crossings that the rest would make alone.
   rest = crossings.filter(crossing => {
     not left_out.has(crossing.first.index) and not left_out.has(crossing.second.index)
@@ -80,7 +100,16 @@ fn Check.way_without(self, left_out: [Size], kept: [Kept], crossings: [Crossing]
 
   position = estimate.from_crossings(rest, @bearing_error).position
   var way = Way()
-  for member in kept {
+  for at, member in kept {
+    invariant every index, _ in way { left_out.has(index) }
+    invariant every k in 0..at { way.has(kept[k].index) == left_out.has(kept[k].index) }
+    invariant every k in 0..at { @fits(kept[k], position) != left_out.has(kept[k].index) }
+    invariant every index, miss in way {
+      any k in 0..at {
+        kept[k].index == index and miss == agreement.miss(kept[k].sighting, position)
+      }
+    }
+
     is_left_out = left_out.has(member.index)
 
     // All the rest have to fit, and none that's left out may.
@@ -90,9 +119,35 @@ fn Check.way_without(self, left_out: [Size], kept: [Kept], crossings: [Crossing]
     }
   }
 
+  prove every index: Size { way.has(index) == left_out.has(index) }
+  prove way.has(left_out[0])
+  prove every index, _ in way { index == left_out[0] or index == left_out[left_out.size - 1] }
+  prove identical(rest, without(crossings, way))
   way
 }
 
 fn Check.fits(self, member: Kept, position: EastNorth) -> Bool {
   agreement.fits(member.sighting, position, @tolerance, @least_separation)
+}
+
+// The rest are spread, and the way names just the one or two kept sightings that don't fit them.
+pub spec fn Check.is_way(self, way: Way, kept: [Kept], crossings: [Crossing]) -> Bool {
+  opaque
+
+  rest = without(crossings, way)
+  if rest.is_empty() { return false }
+  position = estimate.from_crossings(rest, @bearing_error).position
+  not way.is_empty()
+    and (any a: Int {
+      any b: Int {
+        every index, _ in way { index == a or index == b }
+      }
+    })
+    and is_spread(rest, @least_separation)
+    and (every member in kept { @fits(member, position) != way.has(member.index) })
+    and every index, miss in way {
+      any member in kept {
+        member.index == index and miss == agreement.miss(member.sighting, position)
+      }
+    }
 }

@@ -118,6 +118,17 @@ pub fn screen(sightings: [Sighting], rules: Rules) -> Screened {
 pub data Kept { index: Size, sighting: Sighting }
 
 pub fn kept_sightings(sightings: [Sighting], rules: Rules) -> List<Kept> {
+  claim is_rising(result)
+  claim every member in result {
+    is_kept(sightings, rules, member.index) and identical(member.sighting, sightings[member.index])
+  }
+
+  claim every i in 0..sightings.size {
+    if is_kept(sightings, rules, i) {
+      any member in result { member.index == i }
+    }
+  }
+
   var kept = List<Kept>()
   for index, reason in judge_sightings(sightings, rules) {
     if reason is none | some(:bounced(_, _)) {
@@ -310,6 +321,12 @@ pub spec fn is_in_order(crossings: [Crossing], refusals: [Refusal]) -> Bool {
   }
 
   crossings_rise and refusals_rise
+}
+
+pub spec fn is_rising(kept: [Kept]) -> Bool {
+  every k, member in kept {
+    every earlier in 0..k { kept[earlier].index < member.index }
+  }
 }
 
 spec fn is_all_before(crossings: [Crossing], refusals: [Refusal], next: (Int, Int)) -> Bool {
