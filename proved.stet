@@ -6,9 +6,7 @@ import ./bearings {
 import ./src/agreement
 import ./src/checking { Check }
 import ./src/lemmas { is_bounced, is_subset, ordered_lists_match }
-import ./src/screening {
-  Crossing, Kept, Miss, Refusal, Rules, is_kept, is_rising, kept_sightings, screen,
-}
+import ./src/screening { Crossing, Miss, Refusal, Rules, is_kept, kept_sightings, screen }
 
 // What the verdict promises of the fix that the caller gets, whatever the search did.
 spec fn is_rightly_checked(
@@ -85,10 +83,12 @@ pub proof fn verdicts_are_true(
     is_rightly_checked(fix, sightings, rules_for(at, settings, waiver), settings)
   }
 
+  // Both follow from what each function claims of its fix.
   if locate(sightings, at, settings) returns guarded {
     verdict_is_true(guarded, sightings, rules_for(at, settings, :nothing), settings)
   }
 
+  // The opt-out differs only in its waiver.
   if locate_unguarded(sightings, at, settings, waiver) returns unguarded {
     verdict_is_true(unguarded, sightings, rules_for(at, settings, waiver), settings)
   }
@@ -104,14 +104,16 @@ proof fn verdict_is_true(fix: Fix, sightings: [Sighting], rules: Rules, settings
   bounced = finding.bounced
   all = screen(sightings, rules).crossings
   final_rules = Rules { ..rules, bounced }
+
+  // The fix's refusals name just the sightings that the check left out.
   prove screen(sightings, final_rules) returns _
   prove fix.refusals == screen(sightings, final_rules).refusals
-  prove identical(fix.refusals, screen(sightings, final_rules).refusals)
   lemmas.bounces_are_reported(sightings, final_rules)
   prove every i: Int {
     is_bounced(fix.refusals, i) == (is_kept(sightings, final_rules, i) and bounced.has(i))
   }
 
+  // Its crossings, and so its position, are the ones that the check tried.
   lemmas.bounces_drop_their_crossings(sightings, rules, bounced)
   prove every i: Int { is_bounced(fix.refusals, i) == bounced.has(i) }
   if fix.verdict is :corrected and settings.tolerance is some(tolerance) {
@@ -122,6 +124,8 @@ proof fn verdict_is_true(fix: Fix, sightings: [Sighting], rules: Rules, settings
     }
 
     prove check.is_way(bounced, kept_sightings(sightings, rules), all)
+
+    // So those are the only ones that don't fit it.
     prove every member in kept_sightings(sightings, rules) {
       agreement.fits(member.sighting, fix.position, tolerance, settings.least_separation)
         != bounced.has(member.index)
@@ -134,6 +138,7 @@ proof fn verdict_is_true(fix: Fix, sightings: [Sighting], rules: Rules, settings
     way_has_one_or_two(fix.refusals, bounced)
     prove leaves_out_one_or_two(fix, sightings, all)
   } else {
+    // Nothing was left out, so it's the unchecked fix.
     prove bounced.is_empty()
     prove identical(Rules { ..rules, bounced }, rules)
   }
@@ -150,8 +155,6 @@ proof fn way_has_one_or_two(refusals: [Refusal], way: Map<Int, Miss>) {
   require every i: Int { is_bounced(refusals, i) == way.has(i) }
 
   claim has_one_or_two_bounces(refusals)
-
-  prove is_bounced(refusals, way.keys()[0])
 }
 
 // The longer list is the log, followed by any copies of its sightings, in any order.
@@ -239,9 +242,6 @@ proof fn copies_change_no_kept_sightings(log: [Sighting], longer: [Sighting], ru
   require adds_only_copies(log, longer)
 
   claim identical(kept_sightings(log, rules), kept_sightings(longer, rules))
-
-  copies_are_not_kept(log, longer, rules)
-  rising_lists_match(kept_sightings(log, rules), kept_sightings(longer, rules))
 }
 
 proof fn copies_change_no_crossings(log: [Sighting], longer: [Sighting], rules: Rules) {
@@ -276,12 +276,4 @@ proof fn kept_sightings_keep_crossings(a: [Sighting], b: [Sighting], rules: Rule
   require keeps_all(a, b, rules)
 
   claim is_subset(screen(a, rules).crossings, screen(b, rules).crossings)
-}
-
-proof fn rising_lists_match(a: [Kept], b: [Kept]) {
-  require is_rising(a), is_rising(b), is_subset(a, b), is_subset(b, a)
-
-  claim identical(a, b)
-
-  if a.size > 0 and b.size > 0 { rising_lists_match(a[..a.size - 1], b[..b.size - 1]) }
 }

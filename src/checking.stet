@@ -101,7 +101,6 @@ fn Check.way_without(self, left_out: [Size], kept: [Kept], crossings: [Crossing]
   position = estimate.from_crossings(rest, @bearing_error).position
   var way = Way()
   for at, member in kept {
-    invariant every index, _ in way { left_out.has(index) }
     invariant every k in 0..at { way.has(kept[k].index) == left_out.has(kept[k].index) }
     invariant every k in 0..at { @fits(kept[k], position) != left_out.has(kept[k].index) }
     invariant every index, miss in way {

@@ -323,7 +323,7 @@ pub spec fn is_in_order(crossings: [Crossing], refusals: [Refusal]) -> Bool {
   crossings_rise and refusals_rise
 }
 
-pub spec fn is_rising(kept: [Kept]) -> Bool {
+spec fn is_rising(kept: [Kept]) -> Bool {
   every k, member in kept {
     every earlier in 0..k { kept[earlier].index < member.index }
   }
