@@ -21,6 +21,19 @@ pub type Verdict =
   // which are the indexes that any way leaves out, in order.
   | disputed(List<Size>)
 
+pub Verdict is Shown {
+  fn text(self) -> Text {
+    match self {
+      :unchecked => "unchecked"
+      :confirmed => "confirmed"
+      :unconfirmed => "unconfirmed"
+      :corrected => "corrected"
+      :disputed([]) => "disputed, with no suspects"
+      :disputed(suspects) => "disputed, with suspects {suspects}"
+    }
+  }
+}
+
 // The one or two sightings to leave out so that the rest agree and are spread. The key is a
 // sighting's index, and the value is how far it points from the rest's position.
 type Way = Map<Int, Miss>
