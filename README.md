@@ -1,6 +1,6 @@
 # bearings
 
-A Stet package for radio tracking. It combines bearings on a collar into a fix: a position, a 95% error ellipse, and a list of which pairs of bearings crossed where. Unless you opt out, it refuses any pair that crosses at less than 15°, and any bearing that's older than the fix window.
+A Stet package for radio tracking. It combines bearings on a collar into a fix: a position, a 95% error ellipse, and a list of which pairs of bearings crossed where. Unless you opt out, it refuses any pair that crosses at less than 15°, and any bearing that's older than the fix window. If you ask, it also looks for a bearing that bounced, and leaves it out.
 
 ## Using it
 Add it to your project with `stet add PATH/TO/THIS/FOLDER wildlife/bearings`. It needs no grants.
@@ -35,7 +35,7 @@ Positions are in meters on a flat grid, such as one UTM zone. Angles are whole t
 | `Bearing.wrap(tenths)` | Makes a bearing from any angle, by dropping whole turns. |
 | `bearing.adjusted(tenths)` | Corrects a bearing, as for magnetic declination. |
 | `a.crossing_angle(b)` | Returns the angle between two bearings' lines, from 0 to 900. |
-| `locate(sightings, at, settings)` | Returns a `Fix` for the time `at`, with its `position`, `ellipse`, `crossings` and `refusals`. |
+| `locate(sightings, at, settings)` | Returns a `Fix` for the time `at`, with its `position`, `ellipse`, `crossings`, `refusals` and `verdict`. |
 | `locate_unguarded(sightings, at, settings, waiver)` | **The opt-out.** The waiver is `:shallow`, `:stale` or `:shallow_and_stale`, and is kept in `fix.waiver`. |
 
 What's refused is left out of the fix, and listed by its index in your list. If no crossing is left, the call fails with `NoFix`, which has the same list. Even the opt-out refuses parallel lines, lines that cross behind a station, a bearing taken after `at`, a station with no usable position, and these:
@@ -44,16 +44,81 @@ What's refused is left out of the fix, and listed by its index in your list. If 
 
 To ban the opt-out in a program, put `nobody may use other opt-outs` in its limits in package.stet. To keep it to one module, write `only src/rough may use wildlife/bearings.locate_unguarded`.
 
+## Checking for a bounce
+A signal that bounces off a cliff turns the antenna toward the cliff. To look for such a bearing, state a `tolerance` in the settings, from 1 to 900 tenths. Three times the bearing error is a good choice. It works with `locate` and with the opt-out.
+
+```stet
+import wildlife/bearings { Bearing, EastNorth, Settings, Sighting }
+
+fn main() {
+  now = Clock.now()
+  log = [(0.0, -1000.0, 0), (1000.0, 0.0, 2700), (-1000.0, 1000.0, 1350), (-1000.0, -1000.0, 850)]
+  sightings = log.map(((east, north, tenths)) => {
+    Sighting { station: EastNorth { east, north }, bearing: Bearing.wrap(tenths), taken: now }
+  })
+
+  fix = bearings.locate(sightings, now, Settings { window: 10m, bearing_error: 20, tolerance: 60 })
+
+  // This prints "corrected: sighting 3 bounced, and points 40.0° from the fix".
+  match fix.verdict {
+    :unchecked | :confirmed => Console.print("{fix.verdict}")
+    :unconfirmed => Console.print("unconfirmed: take a bearing from a third place")
+    :corrected => for refusal in fix.refusals { Console.print("corrected: {refusal}") }
+    :disputed([]) => Console.print("disputed: take more bearings")
+    :disputed(suspects) => Console.print("disputed: take {suspects} again")
+  }
+}
+```
+
+The check looks at the *kept* sightings, which are those that aren't off the grid, after the fix, stale or repeats.
+- A sighting *fits* a position if its bearing is within the tolerance of the direction to there, or if its station is no farther from there than `least_separation`.
+- A group *agrees* if it makes a fix alone, and every member fits that fix, even one that's in no crossing.
+- A group is *spread* if its crossings use three different stations, each at least `least_separation` from the other two.
+- A *way* leaves out one or two kept sightings, so that the rest agree and are spread, and none of those left out fits the rest's position. Ways that leave out two count only if no way leaves out one. With more than 40 kept sightings, no way is looked for.
+
+| `fix.verdict` | What it means |
+|-|-|
+| `:unchecked` | You stated no tolerance. |
+| `:confirmed` | The kept sightings agree, and are spread. |
+| `:unconfirmed` | They agree, but aren't spread, so a bounce could go unseen. |
+| `:corrected` | They don't agree, and there's exactly one way. The fix is made from the rest. |
+| `:disputed(suspects)` | They don't agree, and there's no way, or more than one. The suspects are the indexes that any way leaves out, in order, and there may be none. |
+
+A corrected fix refuses each sighting that it leaves out as `:bounced(i, miss)`, where `miss` is how far it points from the position, from 0 to 1800 tenths. Its pairs aren't listed, and its copies are still refused as repeats of it. Under any other verdict the fix is the one that you'd get unchecked, so **a disputed fix still has any bounce in it**. A check never makes or loses a fix.
+
+### How often it's right
+Each row is 10,000 simulated fixes with 3° errors and a tolerance of 9°. The stations stood all round the animal, 500 to 1,500 m from it, and a bounce turned one bearing by 20° to 90°, unless the row says otherwise. The first four columns of numbers are percentages, and the last two are the median miss.
+
+| Stations | Found the bounce | Blamed a good bearing | Disputed | Agreed | Unchecked | Checked |
+|-|-:|-:|-:|-:|-:|-:|
+| 3, none bounced | 0.0 | 0.0 | 0.1 | 99.9 | 54 m | 54 m |
+| 4, none bounced | 0.0 | 0.0 | 0.1 | 99.9 | 42 m | 42 m |
+| 5, none bounced | 0.0 | 0.1 | 0.1 | 99.8 | 36 m | 36 m |
+| 8, none bounced | 0.0 | 0.5 | 0.2 | 99.3 | 28 m | 28 m |
+| 40, none bounced | 0.0 | 7.7 | 0.1 | 92.2 | 12 m | 12 m |
+| 3, one bounced | 0.0 | 0.0 | 87.1 | 12.9 | 459 m | 459 m |
+| 4, one bounced | 71.2 | 0.3 | 25.3 | 3.2 | 295 m | 72 m |
+| 5, one bounced | 90.8 | 0.0 | 7.8 | 1.3 | 209 m | 45 m |
+| 8, one bounced | 98.6 | 0.2 | 1.0 | 0.2 | 107 m | 30 m |
+| 5, one bounced by only 10° to 20° | 17.6 | 0.1 | 33.9 | 48.4 | 100 m | 95 m |
+| 5, none bounced, one at 50 m | 0.0 | 2.4 | 3.3 | 94.4 | 23 m | 24 m |
+| 5, the one at 50 m bounced | 9.4 | 0.3 | 10.6 | 79.7 | 57 m | 57 m |
+
+- **Three bearings can't say which one bounced.** At best the fix is disputed, with no suspects. Take four, or better five.
+- **A station that's close to the animal is hard to judge.** A small shift in the position is a large angle from there, so its good bearing is blamed more often. It also draws the position onto its own line, so its bounce is usually missed. Within `least_separation` of the position, it fits wherever it points.
+- **A small bounce often passes,** so even a confirmed fix may have one.
+- **The more bearings there are, the likelier that a good one is past the tolerance** by chance, and is blamed. Leaving it out then costs little.
+
 ## How far to trust a fix
 The position is a weighted mean of the accepted crossings, favoring square crossings and near stations. The ellipse comes from your `bearing_error`, and grows if three or more bearings disagree by more than that.
 
 Its 95% is a linear approximation. In simulations of well-spread stations it held the animal 95 or 96 times in 100 with 2° errors, and 92 to 96 with 5° or 10°. With one station at 100 m and the others at 2 and 3 km, it held 93 with 2° errors. It's too hopeful in these cases:
 - **Many pairs cross at close to 15°.** The errors then decide which pairs pass, and the fix falls short of the animal. With two stations 20° apart and 5° errors, it held 87 in 100. If the true angle is under 15° and only an error lifted it over, it usually misses. More bearings from the same side make this worse. From a 60° arc with 5° errors, 30 bearings held 89 and 200 held 68, and with 10° errors they held 69 and 5. Take a bearing from another side instead.
-- **One of a few bearings is wild,** as from an echo. It widens the ellipse, but not always enough, above all if its station is the nearest. With one bearing up to 60° out, it held 64 in 100 from three stations and 79 from five.
+- **One of a few bearings is wild,** as from an echo. It widens the ellipse, but not always enough, above all if its station is the nearest. With one bearing up to 60° out, it held 64 in 100 from three stations and 79 from five. That's without the check for a bounce.
 - **Your logged position wanders as far as `least_separation`.** Stations' positions are taken as exact, so two bearings from one spot can then cross just ahead of it, and give a small ellipse there. With the usual 20 m, three bearings with 10° errors from one spot never gave a fix when the position's standard deviation was 3 m each way. They gave one once in 100 at 5 m, and 12 times in 100 at 10 m, and it always missed. State a separation of about seven times that deviation.
 - **A copy of a sighting was altered,** as by rounding its time. Any difference makes it a reading of its own, so it counts twice and shrinks the ellipse.
 
-Time and memory grow with the number of pairs. 2,000 sightings take about 0.6 s and 250 MB.
+Time and memory grow with the number of pairs. 2,000 sightings take about 0.6 s and 250 MB. A check of 40 takes about 0.1 s at most.
 
 ## What's proved
 - Every bearing is between 0 and 3599 tenths, and any correction turns it by exactly that much, apart from whole turns.
@@ -62,21 +127,31 @@ Time and memory grow with the number of pairs. 2,000 sightings take about 0.6 s 
 - The opt-out lets in only what its waiver names, and the fix records that waiver.
 - Even with the opt-out, a crossing is never of parallel lines, of two bearings from one station, or from a station that's off the grid.
 - Even with the opt-out, a crossing's two stations are at least `least_separation` apart.
-- Even with the opt-out, no crossing uses a repeat. Adding copies of its sightings to the end of a list never changes the position, the ellipse, the crossings or whether there's a fix.
+- Even with the opt-out, no crossing uses a repeat. Adding copies of its sightings to the end of a list never changes the position, the ellipse, the crossings, the verdict or whether there's a fix.
 - A crossing's point and its two ranges are the ones that were found for that pair, and each range is at least a millimeter.
-- Every pair that passes the rules, and whose lines were found to meet, is used. The call fails just when there's no such pair. Every other pair is listed as refused, or one of its sightings is.
+- Every pair that passes the rules, and whose lines were found to meet, is used, unless one of its sightings bounced. The call fails just when there's no such pair, checked or not. Every other pair is listed as refused, or one of its sightings is.
 - Each refusal's reason is true. Crossings and refusals are in order of their indexes, nothing is listed twice, and nothing is both used and refused.
 - A fix's position and ellipse are worked out from its listed crossings and your `bearing_error` alone.
 - Making, correcting and comparing bearings never panics, and nor does choosing the crossings.
 
-The proofs stop at the floating-point geometry. Apart from parallel lines and a shared station, they take its word for whether two lines meet ahead of their stations and where, and so for whether a pair is refused as `behind`. They also take its word for the distance between two stations. They don't say that the position or the ellipse is right.
+All of that holds for a checked fix too, and so does this:
+- A fix is unchecked just when no tolerance was stated.
+- In a confirmed or unconfirmed fix, every kept sighting fits. In a disputed one, some kept sighting doesn't. A confirmed fix is spread.
+- Only a corrected fix refuses anything as bounced, and it refuses one or two. They don't fit it, all the other kept sightings do, and it's spread. Each refusal gives the miss from that fix.
+- A corrected fix has just the crossings of the unchecked one that have no bounced sighting in them. Any other fix has the unchecked one's position, ellipse, crossings and refusals.
+
+The proofs stop at the floating-point geometry. Apart from parallel lines and a shared station, they take its word for whether two lines meet ahead of their stations and where, and so for whether a pair is refused as `behind`. They also take its word for the distance between two stations, for whether a sighting fits a position, and for how far it misses. They don't say that the position or the ellipse is right.
 
 ## What's only tested
 - Whether two lines meet ahead of their stations, and where. That's tried all round the compass, on both sides of the millimeter, and across the whole grid.
 - The distance between two stations. It's tried at every offset of whole meters up to 85 each way, ties included.
 - The position and the ellipse. They're compared with cases worked by hand, of up to 60 bearings that disagree, with a textbook least-squares fit, and with simulated bearings that have errors of 2°, 5° and 10°. They're also tried with up to 60 bearings from one side, and with a stray bearing from beside a station or from far away.
-- That working out the position and the ellipse never panics, and gives finite numbers.
-- How the package looks to a program that imports it. test/importer.sh adds it to a new project, runs the example above, and tries `Window.of`, `Separation.of`, `BearingError.of` and both ways to limit the opt-out. It also checks that the program can't alter a fix or import the private modules.
+- That working out the position and the ellipse never panics, and gives finite numbers, and that a check never panics.
+- Whether a sighting fits, and how far it misses. That's tried all round the compass, on both sides of each limit.
+- That no spread group and no way is overlooked, that a corrected fix had only one way, and who the suspects are. They're compared with a slow model over 2,000 scenes.
+- That a corrected fix's position and ellipse are, to the last bit, those of the list without the bounced sightings and their copies. The proofs leave out that the shorter list's different indexes change nothing.
+- The table of how often the check is right, which test/check_rates.stet makes, and its speed, which test/check_time.stet measures.
+- How the package looks to a program that imports it. test/importer.sh adds it to a new project, runs the examples above, and tries `Window.of`, `Separation.of`, `BearingError.of`, `Tolerance.of` and both ways to limit the opt-out. It also checks that the program can't alter a fix or import the private modules.
 
 ## What's checked at run time
-A negative window or `least_separation`, or a `bearing_error` under 1, is the caller's bug and panics. `Window.of`, `Separation.of` and `BearingError.of` return none for one instead.
+A negative window or `least_separation`, a `bearing_error` under 1, or a `tolerance` outside 1 to 900, is the caller's bug and panics. `Window.of`, `Separation.of`, `BearingError.of` and `Tolerance.of` return none for one instead.

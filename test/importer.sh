@@ -43,15 +43,18 @@ limit_to() {
   { cat unlimited; printf '\nlimits src/main.stet\n  %s\n' "$1"; } > package.stet
 }
 
-echo "The example in README.md prints what its comment says."
-sed -n '/^```stet$/,/^```$/p' "$package/README.md" | grep -v '^```' > src/main.stet
-promised=$(sed -n 's|.*// This prints "\(.*\)"\.$|\1|p' src/main.stet)
-expect_printed "${promised:?the example should say what it prints}"
+for example in 1 2; do
+  echo "Example $example in README.md prints what its comment says."
+  awk -v wanted=$example '/^```/ { inside = /stet/ && ++seen == wanted; next } inside' \
+    "$package/README.md" > src/main.stet
+  promised=$(sed -n 's|.*// This prints "\(.*\)"\.$|\1|p' src/main.stet)
+  expect_printed "${promised:?the example should say what it prints}"
 
-echo "It still does when opt-outs are banned."
-limit_to "nobody may use other opt-outs"
-expect_printed "$promised"
-cp unlimited package.stet
+  echo "It still does when opt-outs are banned."
+  limit_to "nobody may use other opt-outs"
+  expect_printed "$promised"
+  cp unlimited package.stet
+done
 
 echo "Window.of and BearingError.of take just the valid settings."
 cat > src/main.stet <<'END'
@@ -94,6 +97,22 @@ true
 true
 20"
 
+echo "So does Tolerance.of, and there's no tolerance unless it's stated."
+cat > src/main.stet <<'END'
+import wildlife/bearings { Settings, Tolerance }
+
+fn main() {
+  for tenths in [0, 1, 900, 901] { Console.print("{Tolerance.of(tenths) is not none}") }
+  settings = Settings { window: 10m, bearing_error: 20 }
+  Console.print("{settings.tolerance is none}")
+}
+END
+expect_printed "false
+true
+true
+false
+true"
+
 echo "An invalid setting that's passed without them stops the program."
 cat > src/main.stet <<'END'
 import wildlife/bearings { Settings }
@@ -103,12 +122,16 @@ fn main() {
   window = if bad == "window" { -1us } else { 10m }
   bearing_error = if bad == "error" { 0 } else { 20 }
   least_separation = if bad == "separation" { -1 } else { 20 }
-  _ = bearings.locate([], Clock.now(), Settings { window, bearing_error, least_separation })
+  tolerance = if bad == "narrow" { 0 } else if bad == "wide" { 901 } else { 60 }
+  settings = Settings { window, bearing_error, least_separation, tolerance }
+  _ = bearings.locate([], Clock.now(), settings)
 }
 END
 expect_stopped window
 expect_stopped error
 expect_stopped separation
+expect_stopped narrow
+expect_stopped wide
 
 echo "The caller has to state the window."
 cat > src/main.stet <<'END'
@@ -179,7 +202,7 @@ END
 expect_refused not-public make_fix
 
 echo "A fix can't be altered, as to hide its waiver."
-for field in position ellipse crossings refusals waiver; do
+for field in position ellipse crossings refusals waiver verdict; do
   cat > src/main.stet <<END
 import wildlife/bearings { Fix }
 
