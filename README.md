@@ -134,7 +134,7 @@ Time and memory grow with the number of pairs. 2,000 sightings take about 0.6 s 
 - A fix's position and ellipse are worked out from its listed crossings and your `bearing_error` alone.
 - Making, correcting and comparing bearings never panics, and nor does choosing the crossings.
 
-All of that holds for a checked fix too, and so does this:
+What that says of a fix holds for a checked one too, and so does this:
 - A fix is unchecked just when no tolerance was stated.
 - In a confirmed or unconfirmed fix, every kept sighting fits. In a disputed one, some kept sighting doesn't. A confirmed fix is spread.
 - Only a corrected fix refuses anything as bounced, and it refuses one or two. They don't fit it, all the other kept sightings do, and it's spread. Each refusal gives the miss from that fix.
