@@ -1,7 +1,7 @@
 # Notes
 
 ## Open questions
-None.
+- **May a plain follow-up keep the old fix's waiver?** The ticket on follow-ups says that any fix is followed up the same way as it was made. But then any code that's handed a rough fix could make new ones from shallow or stale bearings, with no marked call, which breaks rule 8. So we assume not. `follow_up` always has both guards on, and `follow_up_unguarded`, which is marked as an opt-out, keeps the waiver. If opting out once should do for all of a fix's follow-ups, reword rule 8 and make the two calls one.
 
 ## Rules that must always hold
 1. Every stored bearing is between 0 and 3599 tenths, however often it's adjusted or corrected.
@@ -17,6 +17,8 @@ None.
 11. A sighting is refused as bounced only if it doesn't fit the fix, while all the other kept ones do, and are spread. At most two are refused so.
 12. A bounced sighting has no say. The position and ellipse are just what the list gives unchecked, without that sighting and its copies.
 13. Rules 1 to 10 hold for a checked fix too.
+14. A follow-up is just the fix that the whole list gives at the new time, with the old fix's settings. It has the old fix's waiver only if it's made through the opt-out.
+15. Following up with sightings one at a time ends in the same fix as with all of them at once, so long as each step makes a fix and the last time is the same.
 
 README.md says what kept, fit and spread mean.
 
@@ -34,3 +36,5 @@ README.md says what kept, fit and spread mean.
 - A fit is judged before the angle is rounded to a tenth. So with a tolerance of 60, a bearing that's 60.3 off doesn't fit, and may be refused as bounced by 60.
 - The three stations that make a group spread may be in any of its crossings, and needn't cross each other. The station of a sighting that's in no crossing doesn't count.
 - A bounced sighting's refusal stands where its pairs would have, in order of its index.
+- A plain follow-up of a fix that had a waiver has none, so its own follow-ups have none either, even through the opt-out.
+- Two fixes are equal only if their times, sightings and settings are too. A coordinate that isn't a number counts as equal to another such, so a fix always equals itself.
