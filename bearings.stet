@@ -56,6 +56,11 @@ pub type Fix {
   pub readonly waiver: Waiver,
   // What the check for bounced bearings found, if the settings asked for one.
   pub readonly verdict: Verdict,
+  // The time that the fix is for.
+  pub readonly time: Moment,
+  // The whole list that it was given, in order, with the refused sightings in it too.
+  pub readonly sightings: List<Sighting>,
+  internal settings: Settings,
 }
   // Whichever function makes a fix, it rests on two places at least, and can't hide a shallow
   // crossing behind a waiver that doesn't name one.
@@ -67,6 +72,36 @@ pub type Fix {
       and (first.bearing.crossing_angle(second.bearing) >= 150
         or @waiver is :shallow | :shallow_and_stale)
   }
+
+// A refused station may be NaN, so a fix that was compared part by part might not equal itself.
+Fix is Equal {
+  fn equals(self, other: Fix) -> Bool {
+    @position == other.position
+      and @ellipse == other.ellipse
+      and @crossings == other.crossings
+      and @refusals == other.refusals
+      and @waiver == other.waiver
+      and @verdict == other.verdict
+      and @time == other.time
+      and is_same_list(@sightings, other.sightings)
+      and @settings == other.settings
+  }
+}
+
+fn is_same_list(a: [Sighting], b: [Sighting]) -> Bool {
+  if a.size != b.size { return false }
+  for i, sighting in a {
+    is_same = is_same_coordinate(sighting.station.east, b[i].station.east)
+      and is_same_coordinate(sighting.station.north, b[i].station.north)
+      and sighting.bearing == b[i].bearing
+      and sighting.taken == b[i].taken
+    if not is_same { return false }
+  }
+
+  true
+}
+
+fn is_same_coordinate(a: F64, b: F64) -> Bool { a == b or (a.is_nan() and b.is_nan()) }
 
 // No two sightings made a crossing that could be used.
 pub data NoFix { refusals: List<Refusal> }
@@ -129,37 +164,44 @@ fn make_fix(sightings: [Sighting], at: Moment, settings: Settings, waiver: Waive
   }
 
   rules = Rules { at, window: settings.window, least_separation: settings.least_separation, waiver }
-  fix = unchecked_fix(sightings, rules, settings.bearing_error)
-  tolerance = settings.tolerance else return fix
+  bearing_error = settings.bearing_error
+  var answer = answer_for(sightings, rules, bearing_error), verdict = Verdict.unchecked
+  if settings.tolerance is some(tolerance) {
+    check = Check { tolerance, least_separation: settings.least_separation, bearing_error }
+    kept = screening.kept_sightings(sightings, rules)
+    finding = check.judge(kept, answer.crossings, answer.position)
+    if finding.verdict is :corrected {
+      // The rest are spread, so they do make a fix.
+      proof lemmas.bounces_drop_their_crossings(sightings, rules, finding.bounced)
+      answer = answer_for(sightings, Rules { ..rules, bounced: finding.bounced }, bearing_error)
+    }
 
-  check = Check {
-    tolerance,
-    least_separation: settings.least_separation,
-    bearing_error: settings.bearing_error,
+    verdict = finding.verdict
   }
 
-  finding = check.judge(screening.kept_sightings(sightings, rules), fix.crossings, fix.position)
-  if finding.verdict is not :corrected { return Fix { ..fix, verdict: finding.verdict } }
-
-  // The rest are spread, so they do make a fix.
-  proof lemmas.bounces_drop_their_crossings(sightings, rules, finding.bounced)
-  rest =
-    unchecked_fix(sightings, Rules { ..rules, bounced: finding.bounced }, settings.bearing_error)
-  Fix { ..rest, verdict: :corrected }
+  Answer { position, ellipse, crossings, refusals } = take answer
+  Fix { position, ellipse, crossings, refusals, waiver, verdict, time: at, sightings, settings }
 }
 
-fn unchecked_fix(sightings: [Sighting], rules: Rules, bearing_error: BearingError) -> Fix {
+// The part of a fix that a correction works out again. The caller's list isn't in it, so that a
+// long one is only copied once.
+data Answer {
+  position: EastNorth,
+  ellipse: Ellipse,
+  crossings: List<Crossing>,
+  refusals: List<Refusal>,
+}
+
+fn answer_for(sightings: [Sighting], rules: Rules, bearing_error: BearingError) -> Answer {
   screened = screening.screen(sightings, rules)
   if screened.crossings.is_empty() { fail NoFix { refusals: screened.refusals } }
 
   found = estimate.from_crossings(screened.crossings, bearing_error)
-  Fix {
+  Answer {
     position: found.position,
     ellipse: found.ellipse,
     crossings: screened.crossings,
     refusals: screened.refusals,
-    waiver: rules.waiver,
-    verdict: :unchecked,
   }
 }
 

@@ -252,3 +252,37 @@ test "copies at the end of a list change nothing but the refusals" (
   expect after.crossings == before.crossings
   expect after.refusals.size == before.refusals.size + copies.size
 }
+
+test "a fix tells its time and its whole list, with what was refused" {
+  sightings = [aimed(450, age: 11m), aimed(0), aimed(900), aimed(0), aimed(2000, age: -2m)]
+  for fix in [
+    locate(sightings, noon + 1m, Settings { ..settings, tolerance: each<Tolerance?>(none, 60) }),
+    locate_unguarded(sightings, noon + 1m, settings, each(Waiver.all)),
+  ] {
+    expect fix.time == noon + 1m and fix.sightings == sightings
+  }
+}
+
+test "fixes are equal if they were made alike, even with a station that isn't a number" {
+  nan = F64.nan()
+  sightings = square + [each(logged(nan, 0.0, 0), logged(0.0, nan, 0))]
+  expect locate(sightings, noon, settings) == locate(sightings, noon, settings)
+}
+
+test "fixes differ if their times, settings, waivers or refused sightings do" {
+  nan = F64.nan()
+  sightings = square + [logged(nan, 0.0, 0)]
+  fix = locate(sightings, noon, settings)
+  expect fix != locate(sightings, noon + 1s, settings)
+  expect fix != locate(sightings, noon, Settings { ..settings, window: 11m })
+  expect fix != locate_unguarded(sightings, noon, settings, :stale)
+
+  other = each(
+    logged(2e9, 0.0, 0),
+    logged(nan, 1.0, 0),
+    logged(nan, 0.0, 1),
+    logged(nan, 0.0, 0, age: 1s),
+  )
+
+  expect fix != locate(square + [other], noon, settings)
+}

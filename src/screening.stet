@@ -146,6 +146,7 @@ fn judge_sightings(sightings: [Sighting], rules: Rules) -> List<Refusal?> {
 
   // Only the kept sightings are searched for a repeat, so a long log of stale ones costs little.
   var reasons = List<Refusal?>(), kept = List<Size>()
+  reasons.reserve(sightings.size)
   for i, sighting in sightings {
     invariant every k in kept { k < i and is_kept(sightings, rules, k) }
     invariant every earlier in 0..i {
