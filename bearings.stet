@@ -158,6 +158,13 @@ pub restricted fn locate_unguarded(
   make_fix(sightings, at, settings, waiver)
 }
 
+// Makes a new fix for the given time with this one's settings, from its sightings and then the new
+// ones. The whole list is judged afresh, as by locate. So both guards are on, whatever waiver this
+// fix had, since only a marked call may turn them off.
+pub fn Fix.follow_up(self, more: [Sighting], at: Moment) -> Fix fails NoFix {
+  locate(@sightings + more, at, @settings)
+}
+
 fn make_fix(sightings: [Sighting], at: Moment, settings: Settings, waiver: Waiver) -> Fix {
   claim if succeeds {
     follows(result, sightings, rules_for(at, settings, waiver), settings)

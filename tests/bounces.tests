@@ -1,25 +1,7 @@
 // The check for bounced bearings, on cases that were worked out beforehand.
 import bearings { Fix, NoFix, Settings, Sighting, locate, locate_unguarded }
 import /src/samples { logged, noon }
-
-const unchecked = Settings { window: 10m, bearing_error: 20 }
-const checked = Settings { ..unchecked, tolerance: 60 }
-
-// The animal is at the origin. X bounced, and should have been 450.
-const a = logged(0.0, -1000.0, 0)
-const b = logged(1000.0, 0.0, 2700)
-const c = logged(-1000.0, 1000.0, 1350)
-const x = logged(-1000.0, -1000.0, 850)
-const beside_a = logged(5.0, -1000.0, 0)
-
-fn is_at(fix: Fix, east: F64, north: F64) -> Bool {
-  fix.position.east.is_near(east, 0.05) and fix.position.north.is_near(north, 0.05)
-}
-
-fn has_axes(fix: Fix, semi_major: F64, semi_minor: F64) -> Bool {
-  fix.ellipse.semi_major.is_near(semi_major, 0.05)
-    and fix.ellipse.semi_minor.is_near(semi_minor, 0.05)
-}
+import ./cases { a, b, beside_a, c, checked, has_axes, is_at, unchecked, x }
 
 fn is_as_unchecked(fix: Fix, sightings: [Sighting], least_separation: Size = 20) -> Bool {
   plain = locate(sightings, noon, Settings { ..unchecked, least_separation })
