@@ -35,14 +35,16 @@ Positions are in meters on a flat grid, such as one UTM zone. Angles are whole t
 | `Bearing.wrap(tenths)` | Makes a bearing from any angle, by dropping whole turns. |
 | `bearing.adjusted(tenths)` | Corrects a bearing, as for magnetic declination. |
 | `a.crossing_angle(b)` | Returns the angle between two bearings' lines, from 0 to 900. |
-| `locate(sightings, at, settings)` | Returns a `Fix` for the time `at`, with its `position`, `ellipse`, `crossings`, `refusals` and `verdict`. |
+| `locate(sightings, at, settings)` | Returns a `Fix` for the time `at`, with its `position`, `ellipse`, `crossings`, `refusals`, `verdict`, `time` and `sightings`. |
 | `locate_unguarded(sightings, at, settings, waiver)` | **The opt-out.** The waiver is `:shallow`, `:stale` or `:shallow_and_stale`, and is kept in `fix.waiver`. |
+| `fix.follow_up(more, at)` | Returns a new `Fix` for the time `at`, from the fix's sightings and then `more`, with the same settings. Both guards are on. |
+| `fix.follow_up_unguarded(more, at)` | **The opt-out for a follow-up.** It keeps the fix's waiver too. |
 
 What's refused is left out of the fix, and listed by its index in your list. If no crossing is left, the call fails with `NoFix`, which has the same list. Even the opt-out refuses parallel lines, lines that cross behind a station, a bearing taken after `at`, a station with no usable position, and these:
 - **A pair from one spot,** as `:too_close(i, j)`. That's two stations that are closer together than the settings' `least_separation`, in whole meters. It's 20 unless you state another, and 0 refuses no pair for this reason. Each of the two sightings still pairs with the others.
 - **A repeat,** as `:repeat(i, first)`. That's a sighting with exactly the same station, bearing and time as an earlier one, as from a log that was imported twice. The first is used as usual. A true second reading that your log can't tell from a copy is refused too, which can happen if you only keep times to the minute.
 
-To ban the opt-out in a program, put `nobody may use other opt-outs` in its limits in package.stet. To keep it to one module, write `only src/rough may use wildlife/bearings.locate_unguarded`.
+To ban the opt-out in a program, put `nobody may use other opt-outs` in its limits in package.stet. To keep it to one module, write `only src/rough may use wildlife/bearings.locate_unguarded`, and for follow-ups `only src/rough may use wildlife/bearings.Fix.follow_up_unguarded`.
 
 ## Checking for a bounce
 A signal that bounces off a cliff turns the antenna toward the cliff. To look for such a bearing, state a `tolerance` in the settings, from 1 to 900 tenths. Three times the bearing error is a good choice. It works with `locate` and with the opt-out.

@@ -165,6 +165,15 @@ pub fn Fix.follow_up(self, more: [Sighting], at: Moment) -> Fix fails NoFix {
   locate(@sightings + more, at, @settings)
 }
 
+// The opt-out for a follow-up. It's like follow_up, but keeps this fix's waiver, if it has one.
+pub restricted fn Fix.follow_up_unguarded(self, more: [Sighting], at: Moment) -> Fix fails NoFix
+    uses locate_unguarded {
+  weakens "A rough fix's follow-up may also rest on a shallow crossing or a stale bearing."
+
+  // If this called locate_unguarded, an importer would have to grant the package that call.
+  make_fix(@sightings + more, at, @settings, @waiver)
+}
+
 fn make_fix(sightings: [Sighting], at: Moment, settings: Settings, waiver: Waiver) -> Fix {
   claim if succeeds {
     follows(result, sightings, rules_for(at, settings, waiver), settings)

@@ -187,6 +187,34 @@ fn main() {}
 END
 expect_refused missing-uses locate_unguarded
 
+echo "A follow-up that keeps a waiver is an opt-out in the same three ways."
+cat > src/main.stet <<'END'
+import wildlife/bearings { Fix }
+
+fn follow_up(fix: Fix) -> Fix { fix.follow_up_unguarded([], fix.time) }
+
+fn main() {
+  settings = bearings.Settings { window: 10m, bearing_error: 20 }
+  _ = follow_up(bearings.locate([], Moment.epoch(), settings))
+}
+END
+stet check > output 2>&1 || fail "it should need no grant"
+limit_to "nobody may use other opt-outs"
+expect_refused over-limits follow_up_unguarded
+echo 'pub const name = "rough"' > src/rough.stet
+limit_to "only src/rough may use wildlife/bearings.Fix.follow_up_unguarded"
+expect_refused over-limits "./src/main uses wildlife/bearings.Fix.follow_up_unguarded"
+rm src/rough.stet
+cp unlimited package.stet
+cat > src/main.stet <<'END'
+import wildlife/bearings { Fix }
+
+pub fn rough(fix: Fix) -> Fix uses nothing { fix.follow_up_unguarded([], fix.time) }
+
+fn main() {}
+END
+expect_refused missing-uses follow_up_unguarded
+
 echo "There's no unmarked way to a waiver."
 cat > src/main.stet <<'END'
 import wildlife/bearings/src/screening

@@ -1,5 +1,5 @@
 // Follow-ups, on cases that were worked out beforehand.
-import bearings { Fix, NoFix, Settings, Sighting, locate, locate_unguarded }
+import bearings { Fix, NoFix, Settings, Sighting, Waiver, locate, locate_unguarded }
 import /src/samples { logged, noon }
 import ./cases { a, b, beside_a, c, checked, has_axes, is_at, unchecked, x }
 
@@ -114,4 +114,23 @@ test "a plain follow-up of a rough fix has both guards on" {
 
   fix = rough.follow_up([c], noon)
   expect fix.waiver == :nothing and fix.refusals == [:shallow(0, 1), :stale(2)]
+}
+
+test "the opt-out's follow-up keeps the waiver, for old sightings and new" {
+  shallow = locate_unguarded([a, near_a], noon, checked, :shallow)
+  expect shallow.follow_up_unguarded([], noon) == shallow
+
+  fix = shallow.follow_up_unguarded([logged(87.5, -1000.0, 3550), taken(b, -11m)], noon)
+  expect fix.waiver == :shallow and fix.crossings.size == 3 and fix.refusals == [:stale(3)]
+
+  stale = locate_unguarded([a, b], noon, checked, :stale).follow_up_unguarded([near_a], noon + 1h)
+  expect stale.waiver == :stale and stale.refusals == [:shallow(0, 2)]
+}
+
+test "it waives nothing for a fix that had no waiver, or has lost it" {
+  rough = locate_unguarded([a, b], noon, checked, each(Waiver.all))
+  for first in [locate([a, b], noon, checked), rough.follow_up([], noon)] {
+    fix = first.follow_up_unguarded([near_a, taken(c, -11m)], noon)
+    expect fix.waiver == :nothing and fix.refusals == [:shallow(0, 2), :stale(3)]
+  }
 }
