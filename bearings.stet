@@ -162,16 +162,26 @@ pub restricted fn locate_unguarded(
 // ones. The whole list is judged afresh, as by locate. So both guards are on, whatever waiver this
 // fix had, since only a marked call may turn them off.
 pub fn Fix.follow_up(self, more: [Sighting], at: Moment) -> Fix fails NoFix {
-  locate(@sightings + more, at, @settings)
+  // Whatever fix it starts from, it's no way past the guards.
+  claim if succeeds {
+    result.waiver is :nothing and every crossing in result.crossings {
+      first = crossing.first.sighting
+      second = crossing.second.sighting
+      first.bearing.crossing_angle(second.bearing) >= 150
+        and 0s <= at - first.taken <= @settings.window
+        and 0s <= at - second.taken <= @settings.window
+    }
+  }
+
+  locate((copy @sightings) + more, at, @settings)
 }
 
 // The opt-out for a follow-up. It's like follow_up, but keeps this fix's waiver, if it has one.
-pub restricted fn Fix.follow_up_unguarded(self, more: [Sighting], at: Moment) -> Fix fails NoFix
-    uses locate_unguarded {
+pub restricted fn Fix.follow_up_unguarded(self, more: [Sighting], at: Moment) -> Fix fails NoFix {
   weakens "A rough fix's follow-up may also rest on a shallow crossing or a stale bearing."
 
   // If this called locate_unguarded, an importer would have to grant the package that call.
-  make_fix(@sightings + more, at, @settings, @waiver)
+  make_fix((copy @sightings) + more, at, @settings, @waiver)
 }
 
 fn make_fix(sightings: [Sighting], at: Moment, settings: Settings, waiver: Waiver) -> Fix {
@@ -252,7 +262,7 @@ internal spec fn finding_for(sightings: [Sighting], rules: Rules, settings: Sett
 }
 
 // The fix lists all that screening found once any bounces were left out, and its position and
-// ellipse come from its listed crossings alone.
+// ellipse come from its listed crossings alone. It keeps what it was made from.
 internal spec fn follows(
   fix: Fix,
   sightings: [Sighting],
@@ -269,6 +279,9 @@ internal spec fn follows(
     and fix.refusals == screened.refusals
     and fix.waiver == rules.waiver
     and fix.verdict == finding.verdict
+    and fix.time == rules.at
+    and identical(fix.sightings, sightings)
+    and identical(fix.settings, settings)
     and not fix.crossings.is_empty()
     and identical(fix.position, estimate.from_crossings(fix.crossings, bearing_error).position)
     and identical(fix.ellipse, estimate.from_crossings(fix.crossings, bearing_error).ellipse)
