@@ -1,6 +1,6 @@
 # bearings
 
-A Stet package for radio tracking. It combines bearings on a collar into a fix: a position, a 95% error ellipse, and a list of which pairs of bearings crossed where. Unless you opt out, it refuses any pair that crosses at less than 15°, and any bearing that's older than the fix window. If you ask, it also looks for a bearing that bounced, and leaves it out.
+A Stet package for radio tracking. It combines bearings on a collar into a fix: a position, a 95% error ellipse, and a list of which pairs of bearings crossed where. Unless you opt out, it refuses any pair that crosses at less than 15°, and any bearing that's older than the fix window. If you ask, it also looks for a bearing that bounced, and leaves it out. Any fix can be followed up with more bearings.
 
 ## Using it
 Add it to your project with `stet add PATH/TO/THIS/FOLDER wildlife/bearings`. It needs no grants.
@@ -111,6 +111,36 @@ Each row is 10,000 simulated fixes with 3° errors and a tolerance of 9°. The s
 - **A small bounce often passes,** so even a confirmed fix may have one.
 - **The more bearings there are, the likelier that a good one is past the tolerance** by chance, and is blamed. Leaving it out then costs little.
 
+## Following up a fix
+A fix keeps its `time`, its settings and its `sightings`, which are the whole list that it was given, with the refused ones too. So when the crew radios in another bearing, the fix is all that you need.
+
+```stet
+import wildlife/bearings { Bearing, EastNorth, Fix, Settings, Sighting }
+
+fn sighting(east: F64, north: F64, tenths: Int, taken: Moment) -> Sighting {
+  Sighting { station: EastNorth { east, north }, bearing: Bearing.wrap(tenths), taken }
+}
+
+// This part of the program has neither the first list nor the settings.
+fn radioed_in(fix: Fix, heard: Sighting) -> Fix { fix.follow_up([heard], heard.taken) }
+
+fn main() {
+  start = Clock.now() - 2m
+  sightings = [sighting(0.0, -1000.0, 0, start), sighting(1000.0, 0.0, 2700, start)]
+  first = bearings.locate(sightings, start, Settings { window: 10m, bearing_error: 20, tolerance: 60 })
+  second = radioed_in(first, sighting(-1000.0, 1000.0, 1350, start + 2m))
+
+  // This prints "unconfirmed, then confirmed from 3 sightings".
+  Console.print("{first.verdict}, then {second.verdict} from {second.sightings.size} sightings")
+}
+```
+
+- The new sightings go after the old ones, so each old index keeps its meaning. Suspect 3 is `fix.sightings[3]`, in the old fix and the new.
+- The whole list is judged afresh at the new time, which may be before the old one. A sighting that was used may now be stale, and one that was refused may now be used. To change just the time, pass `[]`.
+- If no crossing is left, it fails with `NoFix`, which has the refusals of the whole list.
+- The old fix stays as it was, and the new one can be followed up in its turn. Each follow-up takes as long as `locate` does on the whole list.
+- **`follow_up` doesn't keep a waiver,** so that handing someone a rough fix gives them no unmarked way past the guards. It fails if only shallow or stale crossings are there to use. To follow up a fix just as it was made, waiver and all, call `follow_up_unguarded`. For a fix with no waiver, the two give the same answer.
+
 ## How far to trust a fix
 The position is a weighted mean of the accepted crossings, favoring square crossings and near stations. The ellipse comes from your `bearing_error`, and grows if three or more bearings disagree by more than that.
 
@@ -120,7 +150,7 @@ Its 95% is a linear approximation. In simulations of well-spread stations it hel
 - **Your logged position wanders as far as `least_separation`.** Stations' positions are taken as exact, so two bearings from one spot can then cross just ahead of it, and give a small ellipse there. With the usual 20 m, three bearings with 10° errors from one spot never gave a fix when the position's standard deviation was 3 m each way. They gave one once in 100 at 5 m, and 12 times in 100 at 10 m, and it always missed. State a separation of about seven times that deviation.
 - **A copy of a sighting was altered,** as by rounding its time. Any difference makes it a reading of its own, so it counts twice and shrinks the ellipse.
 
-Time and memory grow with the number of pairs. 2,000 sightings take about 0.6 s and 250 MB. A check of 40 takes about 0.1 s at most.
+Time and memory grow with the number of pairs. 2,000 sightings take about 0.6 s and 250 MB. A check of 40 takes about 0.1 s at most. A fix also holds a copy of its list, which for 100,000 sightings takes about 0.2 ms and 3 MB.
 
 ## What's proved
 - Every bearing is between 0 and 3599 tenths, and any correction turns it by exactly that much, apart from whole turns.
@@ -142,6 +172,12 @@ What that says of a fix holds for a checked one too, and so does this:
 - Only a corrected fix refuses anything as bounced, and it refuses one or two. They don't fit it, all the other kept sightings do, and it's spread. Each refusal gives the miss from that fix.
 - A corrected fix has just the crossings of the unchecked one that have no bounced sighting in them. Any other fix has the unchecked one's position, ellipse, crossings and refusals.
 
+And of follow-ups:
+- A fix keeps the time, the whole list and the settings that it was made from.
+- `follow_up` gives just the fix that `locate` does, from the old sightings and then the new, at the new time and with the old settings. If it fails, so does `locate`, with the same refusals. `follow_up_unguarded` matches `locate_unguarded` in the same way, with the old waiver. So all of the above holds for them.
+- Whatever fix it starts from, `follow_up` uses no crossing under 15°, and no bearing that's older than the window or after the new time.
+- With either call, following up one sighting at a time ends in the same fix as with all at once, if each step makes a fix and the last time is the same.
+
 The proofs stop at the floating-point geometry. Apart from parallel lines and a shared station, they take its word for whether two lines meet ahead of their stations and where, and so for whether a pair is refused as `behind`. They also take its word for the distance between two stations, for whether a sighting fits a position, and for how far it misses. They don't say that the position or the ellipse is right.
 
 ## What's only tested
@@ -152,8 +188,9 @@ The proofs stop at the floating-point geometry. Apart from parallel lines and a 
 - Whether a sighting fits, and how far it misses. That's tried all round the compass, on both sides of each limit.
 - That no spread group and no way is overlooked, that a corrected fix had only one way, and who the suspects are. They're compared with a slow model over 2,000 scenes.
 - That a corrected fix's position and ellipse are, to the last bit, those of the list without the bounced sightings and their copies. The proofs leave out that the shorter list's different indexes change nothing.
+- Comparing fixes with `==`.
 - The table of how often the check is right, which test/check_rates.stet makes, and its speed, which test/check_time.stet measures.
-- How the package looks to a program that imports it. test/importer.sh adds it to a new project, runs the examples above, and tries `Window.of`, `Separation.of`, `BearingError.of`, `Tolerance.of` and both ways to limit the opt-out. It also checks that the program can't alter a fix or import the private modules.
+- How the package looks to a program that imports it. test/importer.sh adds it to a new project, runs the examples above, and tries `Window.of`, `Separation.of`, `BearingError.of`, `Tolerance.of` and both ways to limit each opt-out. It also checks that the program can't alter a fix or import the private modules.
 
 ## What's checked at run time
 A negative window or `least_separation`, a `bearing_error` under 1, or a `tolerance` outside 1 to 900, is the caller's bug and panics. `Window.of`, `Separation.of`, `BearingError.of` and `Tolerance.of` return none for one instead.

@@ -43,7 +43,7 @@ limit_to() {
   { cat unlimited; printf '\nlimits src/main.stet\n  %s\n' "$1"; } > package.stet
 }
 
-for example in 1 2; do
+for example in 1 2 3; do
   echo "Example $example in README.md prints what its comment says."
   awk -v wanted=$example '/^```/ { inside = /stet/ && ++seen == wanted; next } inside' \
     "$package/README.md" > src/main.stet
