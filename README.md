@@ -127,7 +127,8 @@ fn radioed_in(fix: Fix, heard: Sighting) -> Fix { fix.follow_up([heard], heard.t
 fn main() {
   start = Clock.now() - 2m
   sightings = [sighting(0.0, -1000.0, 0, start), sighting(1000.0, 0.0, 2700, start)]
-  first = bearings.locate(sightings, start, Settings { window: 10m, bearing_error: 20, tolerance: 60 })
+  settings = Settings { window: 10m, bearing_error: 20, tolerance: 60 }
+  first = bearings.locate(sightings, start, settings)
   second = radioed_in(first, sighting(-1000.0, 1000.0, 1350, start + 2m))
 
   // This prints "unconfirmed, then confirmed from 3 sightings".
