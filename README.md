@@ -161,25 +161,28 @@ Time and memory grow with the number of pairs. 2,000 sightings take about 0.6 s 
 - Even with the opt-out, a crossing is never of parallel lines, of two bearings from one station, or from a station that's off the grid.
 - Even with the opt-out, a crossing's two stations are at least `least_separation` apart.
 - Even with the opt-out, no crossing uses a repeat. Adding copies of its sightings to the end of a list never changes the position, the ellipse, the crossings, the verdict or whether there's a fix.
-- A crossing's point and its two ranges are the ones that were found for that pair, and each range is at least a millimeter.
-- Every pair that passes the rules, and whose lines were found to meet, is used, unless one of its sightings bounced. The call fails just when there's no such pair, checked or not. Every other pair is listed as refused, or one of its sightings is.
-- Each refusal's reason is true. Crossings and refusals are in order of their indexes, nothing is listed twice, and nothing is both used and refused.
+- A crossing's point, and its distance from each station, are the ones that were worked out for that pair. Each distance is at least a millimeter.
+- Every pair that passes these rules and meets ahead of both stations is used, unless one of its sightings is refused as bounced. Every other pair is listed as refused, or one of its sightings is.
+- A call fails with `NoFix` just when no pair passes the rules and meets. A check makes no difference to that.
+- Each refusal's reason is true. But "bounced" only means that the sighting doesn't fit the fix, so a good bearing can be refused that way.
+- Crossings and refusals are in order of their indexes, nothing is listed twice, and nothing is both used and refused.
 - A fix's position and ellipse are worked out from its listed crossings and your `bearing_error` alone.
 - Making, correcting and comparing bearings never panics, and nor does choosing the crossings.
 
-What that says of a fix holds for a checked one too, and so does this:
+All of that holds for a checked fix too, though the check itself is only tested for panics. These are proved about it:
 - A fix is unchecked just when no tolerance was stated.
 - In a confirmed or unconfirmed fix, every kept sighting fits. In a disputed one, some kept sighting doesn't. A confirmed fix is spread.
-- Only a corrected fix refuses anything as bounced, and it refuses one or two. They don't fit it, all the other kept sightings do, and it's spread. Each refusal gives the miss from that fix.
+- Only a corrected fix refuses anything as bounced, and it refuses one or two. Those don't fit its position, and all the other kept sightings do, and are spread. Each such refusal gives the miss from that position.
 - A corrected fix has just the crossings of the unchecked one that have no bounced sighting in them. Any other fix has the unchecked one's position, ellipse, crossings and refusals.
 
-And of follow-ups:
+These are proved about follow-ups:
 - A fix keeps the time, the whole list and the settings that it was made from.
-- `follow_up` gives just the fix that `locate` does, from the old sightings and then the new, at the new time and with the old settings. If it fails, so does `locate`, with the same refusals. `follow_up_unguarded` matches `locate_unguarded` in the same way, with the old waiver. So all of the above holds for them.
+- `follow_up` gives just the fix that `locate` does, from the old sightings and then the new, at the new time and with the old settings. It fails when `locate` would, with the same refusals.
+- `follow_up_unguarded` matches `locate_unguarded` in the same way, with the old waiver. So all of the above holds for both kinds of follow-up.
 - Whatever fix it starts from, `follow_up` uses no crossing under 15°, and no bearing that's older than the window or after the new time.
 - With either call, following up one sighting at a time ends in the same fix as with all at once, if each step makes a fix and the last time is the same.
 
-The proofs stop at the floating-point geometry. Apart from parallel lines and a shared station, they take its word for whether two lines meet ahead of their stations and where, and so for whether a pair is refused as `behind`. They also take its word for the distance between two stations, for whether a sighting fits a position, and for how far it misses. They don't say that the position or the ellipse is right.
+**The position and the ellipse aren't proved to be right, whatever the verdict.** The rules above also rely on some geometry that's only tested: whether and where two lines meet ahead of their stations, how far apart two stations are, whether a sighting fits, and how far it misses. A mistake there could use or refuse the wrong pair, or blame the wrong bearing.
 
 ## What's only tested
 - Whether two lines meet ahead of their stations, and where. That's tried all round the compass, on both sides of the millimeter, and across the whole grid.
