@@ -37,3 +37,30 @@ Each of these follows the rules as they're written, but could hurt a user.
 4. **A plain follow-up drops the waiver,** though the ticket says that any fix is followed up the way it was made. (0, 0) at 50 and (100, 0) at 3550 make a fix with `:shallow`. `follow_up([], fix.time)` then fails, and `follow_up_unguarded` works. This is the open question in NOTES.md.
 5. **Two stations just past the least separation can put the animal close by.** With a bearing error of 50, (0, 0) at 75 and (25, 0) at 3524 are each about 7° off an animal 1 km north. They give (12.4, 94.3), within 109 m. README.md warns of a true angle under 15° that an error lifts over it.
 6. **A long window gets round the ban on opt-outs.** With a window of a year, `locate` uses a bearing that's 300 days old. NOTES.md says so, and an earlier ticket settled it.
+
+## 2027-01-07, a second look
+One more bug, again in the ellipse, and none in the guards, the check or follow-ups. The code is the same as in the review above, so its findings still stand. The units, the settings and A, B and X are as they are there, but there's no tolerance unless one is given. The animal is at (0, 0).
+
+### Tried, from a program that imports the package
+- How often the ellipse holds the animal with the guards on and under `:shallow`, along roads, from two and three towers, from facing stations and when homing in. Then 1,200 random layouts that cross well, and 320,000 scenes of two to six stations.
+- 290,000 scenes with and without one wild bearing, to compare the two ellipses.
+- A corrected fix's ellipse, which held the animal 96 times in 100 from four, five and eight stations, with or without `:shallow`.
+- Taking a suspect again, more than 40 good bearings, an animal that moves, and a station whose error stays the same.
+- The largest and smallest corrections, times 35,000 years apart, the largest window and bearing error, printing and comparing a fix's parts, and `stet release` in a clone. None failed.
+- Time: 1,800 sightings from three towers took 1.4 s with 500,000 stale ones after them, and 1.8 s when listed 200 times. 5,400 took 3 s and 1.5 GB.
+
+### Bug: a wild bearing can shrink the ellipse, and leave the animal far outside it
+- **Input.** (-800, -1200) at 337 and (300, 1000) at 1967 are true bearings. They give (-0.3, -0.9), with semi-axes of 515.1 m and 73.0 m. Add (-200, -800) at 3140, which should have been 140, so it's 60° out.
+- **Right answer.** A wider ellipse. NOTES.md says that an outlier that isn't dropped "widens the ellipse instead". README.md says that a wild bearing "widens the ellipse, but not always enough". So a reader takes an ellipse that shrank as a sign that the new bearing was good.
+- **What it did.** It gave (-382.8, -622.5), with semi-axes of 184.7 m and 47.6 m, and refused nothing. That's 731 m from the animal, which would take an ellipse 15 times the size to hold. With a tolerance of 60 the fix is disputed.
+
+I added a bearing that was 20° to 60° out to two true ones, all from 500 to 1,500 m, in 167,144 scenes. Both axes shrank in 1,119, and every one of those ellipses missed the animal. With a tolerance of 60, only 94 of them were disputed. The three lines nearly meet at the wrong place, so it may be the promise that can't be kept.
+
+### For the owner to decide
+Each of these follows the rules as they're written, but could hurt a user.
+1. **Taking a suspect again can get the good bearing blamed.** The ticket's case 2 is A, (0, 1000) at 1800, B, and (-1000, 0) at 600, with a tolerance of 60. It's disputed, with suspects 2 and 3, and README.md's example says to take them again. But the cliff is still there, so (-1000, 0) next reads 605. With that added, it's corrected to (0, 571.6), with semi-axes of 83 m and 34 m, and exact sighting 2 "bounced" by 29.8°. It's disputed again only once B is taken again too. Should the advice be to take a bearing from a new place?
+2. **An animal that moves within the window is often outside the ellipse.** Take five bearings with 2° errors over nine minutes, from all round at 1 km, while it walks at 0.25 m/s. With a tolerance of 60, 97 fixes in 100 were confirmed, but only 57 held the animal at the fix's time. With 30 bearings, about 1 in 1,000 did. README.md's list of when the ellipse is too hopeful doesn't mention movement.
+3. **A tower's many bearings hide a disagreement between the other stations.** A, B and X give (0, -430.5), with a semi-major axis of 1,117 m, which holds the animal. Take A 30 times, a second apart, and the position is the same, but the semi-axes are 204 m and 26 m. The ellipse then holds none of the crossings, which are over 400 m north and south, though A can't tell north from south along its own line. A tolerance of 60 makes it disputed, with no suspects. README.md only warns of a wild bearing among a few.
+4. **A station whose error stays the same shrinks the ellipse with each reading,** as a misaligned tower would. With A and B each off by a steady error, drawn with a deviation of 2°, the ellipse held the animal 95 times in 100 from one reading each, 24 from ten, and 10 from thirty. NOTES.md says that sightings count as independent, but README.md only warns of altered copies.
+5. **Past 40 kept sightings, good data is often disputed.** With README.md's simulated stations and no bounce, the share of disputed fixes was 1 in 100 from 40 bearings, 8 from 41, 20 from 100, and 53 from 300. They have no suspects, and for that README.md's example says "take more bearings", which makes it likelier.
+6. **One near station and one far one can give a sliver of an ellipse.** With a bearing error of 50, (0, -2000) at 50 and (200, 0) at 2750 are each off by just that much, and cross squarely. The semi-axes are 429 m and 5.3 m, and the animal is 17 m to the side. With the first at 57, the short one is 8 cm. That layout held the animal 87 times in 100, and the worst that I found about 85. README.md's lowest figure for stations that cross well is 92.
