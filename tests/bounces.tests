@@ -1,7 +1,7 @@
 // The check for bounced bearings, on cases that were worked out beforehand.
 import bearings { Fix, NoFix, Settings, Sighting, locate, locate_unguarded }
 import /src/samples { logged, noon }
-import ./cases { a, b, beside_a, c, checked, has_axes, is_at, unchecked, x }
+import ./cases { a, b, beside_a, c, checked, d, e, has_axes, is_at, unchecked, x }
 
 fn is_as_unchecked(fix: Fix, sightings: [Sighting], least_separation: Size = 20) -> Bool {
   plain = locate(sightings, noon, Settings { ..unchecked, least_separation })
@@ -120,9 +120,57 @@ test "three bounces are too many to leave out" {
 }
 
 test "if leaving out either of two would do, both are suspects and neither is refused" {
-  sightings = [a, logged(0.0, 1000.0, 1800), b, logged(-1000.0, 0.0, 600)]
+  sightings = [a, d, b, e]
   fix = locate(sightings, noon, checked)
   expect fix.verdict == :disputed([2, 3]) and is_at(fix, 0.0, 267.9)
+  expect is_as_unchecked(fix, sightings)
+}
+
+// The cliff that turned E is still there.
+const e_again = logged(-1000.0, 0.0, 605)
+const e_yet_again = logged(-1000.0, 0.0, 595)
+
+test "a bounce that's read again from the same spot doesn't get a good bearing blamed" {
+  least_separation = each(20, 0)
+  twice = [a, d, b, e, e_again]
+  fix = locate(twice, noon, Settings { ..checked, least_separation })
+  expect fix.verdict == :disputed([2, 3, 4]) and is_at(fix, 0.0, 362.7)
+  expect is_as_unchecked(fix, twice, least_separation)
+
+  thrice = locate(twice + [e_yet_again], noon, Settings { ..checked, least_separation })
+  expect thrice.verdict == :disputed([2, 3, 4, 5]) and is_at(thrice, 0.0, 416.9)
+}
+
+test "stations are one spot only if they're closer than the least separation" {
+  one_spot = locate([a, d, b, e, logged(-1000.0, 19.0, 605)], noon, checked)
+  expect one_spot.verdict == :disputed([2, 3, 4])
+
+  two_spots = locate([a, d, b, e, logged(-1000.0, 20.0, 605)], noon, checked)
+  expect two_spots.verdict == :corrected and is_at(two_spots, 0.0, 581.6)
+  expect two_spots.refusals.any(refusal => refusal is :bounced(2, _))
+}
+
+test "reading the good suspect again doesn't settle a dispute either" {
+  fix = locate([a, d, b, e, Sighting { ..b, taken: noon - 1m }], noon, checked)
+  expect fix.verdict == :disputed([2, 3, 4]) and is_at(fix, 0.0, 174.5)
+}
+
+test "a spot's bounce is left out alone if its other reading is good" {
+  fix = locate([a, d, b, e, logged(-1000.0, 0.0, 900)], noon, checked)
+  expect fix.verdict == :corrected and is_at(fix, 0.0, 0.0)
+  expect fix.refusals == [:parallel(0, 1), :parallel(2, 4), :bounced(3, 300)]
+}
+
+test "a bearing from a new place shows which spot bounced" {
+  fix = locate([a, d, b, e, e_again, c], noon, checked)
+  expect fix.verdict == :corrected and is_at(fix, 0.0, 0.0) and has_axes(fix, 78.3, 56.2)
+  expect fix.refusals == [:parallel(0, 1), :bounced(3, 300), :bounced(4, 295)]
+}
+
+test "a spot of three is too many to leave out, but they're the suspects" {
+  sightings = [a, d, b, e, e_again, e_yet_again, c]
+  fix = locate(sightings, noon, checked)
+  expect fix.verdict == :disputed([3, 4, 5]) and is_at(fix, -65.5, 385.3)
   expect is_as_unchecked(fix, sightings)
 }
 
