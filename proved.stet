@@ -6,7 +6,7 @@ import ./bearings {
 import ./src/agreement
 import ./src/checking { Check }
 import ./src/lemmas { is_bounced, is_subset, ordered_lists_match }
-import ./src/screening { Crossing, Miss, Refusal, Rules, is_kept, kept_sightings, screen }
+import ./src/screening { Crossing, Kept, Miss, Refusal, Rules, is_kept, kept_sightings, screen }
 
 // What the verdict promises of the fix that the caller gets, whatever the search did.
 spec fn is_rightly_checked(
@@ -20,6 +20,7 @@ spec fn is_rightly_checked(
   tolerance = settings.tolerance else return fix.verdict is :unchecked and is_unchanged
 
   separation = settings.least_separation
+  check = Check { tolerance, least_separation: separation, bearing_error: settings.bearing_error }
   is_spread = agreement.has_three_stations(fix.crossings, separation)
 
   // A kept sighting is refused as bounced just if it doesn't fit.
@@ -33,8 +34,10 @@ spec fn is_rightly_checked(
     :unchecked => false
     :confirmed => is_unchanged and blames_misfits and is_spread
     :unconfirmed => is_unchanged and blames_misfits
-    :corrected =>
-      blames_misfits and is_spread and leaves_out_one_or_two(fix, sightings, screened.crossings)
+    :corrected => blames_misfits
+      and is_spread
+      and leaves_out_one_or_two(fix, sightings, screened.crossings)
+      and overlooks_no_spot(fix, check, kept_sightings(sightings, rules), screened.crossings)
     :disputed(_) => is_unchanged and not blames_misfits
   }
 }
@@ -52,6 +55,17 @@ spec fn leaves_out_one_or_two(fix: Fix, sightings: [Sighting], all: [Crossing]) 
       not is_bounced(fix.refusals, crossing.first.index)
         and not is_bounced(fix.refusals, crossing.second.index)
     }))
+}
+
+// If some whole spot explains the disagreement, it's just that spot's sightings that are blamed.
+spec fn overlooks_no_spot(fix: Fix, check: Check, kept: [Kept], all: [Crossing]) -> Bool {
+  every center in kept {
+    if check.spot_is_way(center, kept, all) {
+      every member in kept {
+        is_bounced(fix.refusals, member.index) == check.is_in_spot(member.index, center, kept)
+      }
+    }
+  }
 }
 
 spec fn has_one_or_two_bounces(refusals: [Refusal]) -> Bool {

@@ -56,6 +56,13 @@ pub fn Check.judge(self, kept: [Kept], crossings: [Crossing], position: EastNort
     result.bounced.is_empty()
   }
 
+  // A correction never picks one explanation when a different spot would do as well.
+  claim if result.verdict is :corrected {
+    every member in kept {
+      if @spot_is_way(member, kept, crossings) { @is_spot(result.bounced, member, kept) }
+    }
+  }
+
   if kept.all(member => @fits(member, position)) {
     verdict: Verdict = if is_spread(crossings, @least_separation) {
       :confirmed
@@ -162,4 +169,31 @@ pub spec fn Check.is_way(self, way: Way, kept: [Kept], crossings: [Crossing]) ->
         member.index == index and miss == agreement.miss(member.sighting, position)
       }
     }
+}
+
+// Without this one's whole spot, the rest agree and are spread, and nothing in the spot fits them.
+pub spec fn Check.spot_is_way(self, center: Kept, kept: [Kept], crossings: [Crossing]) -> Bool {
+  rest = crossings.filter(crossing => {
+    not @is_in_spot(crossing.first.index, center, kept)
+      and not @is_in_spot(crossing.second.index, center, kept)
+  })
+
+  if rest.is_empty() { return false }
+  position = estimate.from_crossings(rest, @bearing_error).position
+  is_spread(rest, @least_separation) and every member in kept {
+    @fits(member, position) != @is_in_spot(member.index, center, kept)
+  }
+}
+
+spec fn Check.is_spot(self, way: Way, center: Kept, kept: [Kept]) -> Bool {
+  every index: Size { way.has(index) == @is_in_spot(index, center, kept) }
+}
+
+pub spec fn Check.is_in_spot(self, index: Int, center: Kept, kept: [Kept]) -> Bool {
+  here = center.sighting.station
+  any member in kept {
+    there = member.sighting.station
+    member.index == index
+      and (here == there or not ((there - here).length() >= F64(@least_separation)))
+  }
 }

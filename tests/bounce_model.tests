@@ -91,6 +91,14 @@ fn Scene.is_way(self, left_out: [Size]) -> Bool {
   @is_spread(fix) and not left_out.any(i => @fits(i, fix))
 }
 
+fn Scene.spot(self, i: Size) -> List<Size> {
+  here = @sightings[i].station
+  @kept().filter(j => {
+    there = @sightings[j].station
+    there == here or (there - here).length() < F64(@least_separation)
+  })
+}
+
 // Returns the verdict, and the indexes that bounced.
 fn Scene.model(self) -> (Verdict, List<Size>) {
   kept = @kept()
@@ -101,13 +109,14 @@ fn Scene.model(self) -> (Verdict, List<Size>) {
   var ones = List<List<Size>>(), twos = List<List<Size>>()
   for i in kept {
     if @is_way([i]) { ones.push([i]) }
+    if @is_way(@spot(i)) { ones.push(@spot(i)) }
     for j in kept {
       if i < j and @is_way([i, j]) { twos.push([i, j]) }
     }
   }
 
-  ways = if ones.is_empty() { twos } else { ones }
-  if ways.size == 1 { return (:corrected, ways[0]) }
+  ways = Set.of(if ones.is_empty() { twos } else { ones }).keys()
+  if ways.size == 1 and ways[0].size <= 2 { return (:corrected, ways[0]) }
   (:disputed(Set.of(ways.flat_map(way => way)).keys().sorted()), [])
 }
 
@@ -161,6 +170,29 @@ test "the check agrees with the model" (seed: Int) { _ = expect_as_modeled(Scene
 test "it does so over 2,000 scenes, which have every kind of answer" {
   var kinds = Map<Text, Int>()
   for seed in 0..2000 { kinds.increment(expect_as_modeled(Scene(seed))) }
+  expect kinds.size == 7 and kinds.all((_, count) => count >= 20)
+}
+
+// Takes one to three more readings like one of the scene's. Each is from a few steps farther on, so
+// that their spots may overlap without being the same.
+fn Scene.with_retakes(self, seed: Int) -> Scene {
+  var rng = random.new(seed), sightings = @sightings
+  var retake = sightings[rng.below(sightings.size)]
+  for _ in 0..rng.between(1, 3) {
+    step = EastNorth { east: 0.0, north: F64(rng.below(3) * 10) }
+    retake = Sighting { ..turned(retake, rng.between(-20, 20)), station: retake.station + step }
+    sightings.insert(rng.below(sightings.size + 1), retake)
+  }
+
+  Scene { ..self, sightings }
+}
+
+test "it does so when a bearing is taken again" {
+  var kinds = Map<Text, Int>()
+  for seed in 0..2000 {
+    kinds.increment(expect_as_modeled(Scene(seed).with_retakes(-seed)))
+  }
+
   expect kinds.size == 7 and kinds.all((_, count) => count >= 20)
 }
 
