@@ -19,8 +19,9 @@
 13. Rules 1 to 10 hold for a checked fix too.
 14. A follow-up is just the fix that the whole list gives at the new time, with the old fix's settings. It has the old fix's waiver only if it's made through the opt-out.
 15. Following up with sightings one at a time ends in the same fix as with all of them at once, so long as each step makes a fix and the last time is the same.
+16. A fix is never corrected when leaving out a different whole spot is also a way.
 
-README.md says what kept, fit and spread mean.
+README.md says what kept, fit, spread, spot and way mean.
 
 ## Other rules
 - The caller states the window, and it may be of any length. So a long one lets old bearings in without the opt-out.
@@ -35,6 +36,7 @@ README.md says what kept, fit and spread mean.
 - A bearing that's off by exactly the tolerance fits, and so does a station that's exactly the least separation from the position. Both allow a millionth, of a tenth or of a meter, so that rounding in the position doesn't decide a tie.
 - A fit is judged before the angle is rounded to a tenth. So with a tolerance of 60, a bearing that's 60.3 off doesn't fit, and may be refused as bounced by 60.
 - The three stations that make a group spread may be in any of its crossings, and needn't cross each other. The station of a sighting that's in no crossing doesn't count.
+- Spots aren't chained. With the usual separation and three stations 15 m apart in a row, the middle one's spot has all three, and each end's has two. A sighting that's in no crossing is still in its spot.
 - A bounced sighting's refusal stands where its pairs would have, in order of its index.
 - A plain follow-up of a fix that had a waiver has none, so its own follow-ups have none either, even through the opt-out.
 - Two fixes are equal only if their times, sightings and settings are too. A coordinate that isn't a number counts as equal to another such, so a fix always equals itself.

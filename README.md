@@ -66,8 +66,7 @@ fn main() {
     :unchecked | :confirmed => Console.print("{fix.verdict}")
     :unconfirmed => Console.print("unconfirmed: take a bearing from a third place")
     :corrected => for refusal in fix.refusals { Console.print("corrected: {refusal}") }
-    :disputed([]) => Console.print("disputed: take more bearings")
-    :disputed(suspects) => Console.print("disputed: take {suspects} again")
+    :disputed(_) => Console.print("{fix.verdict}: take a bearing from a new place")
   }
 }
 ```
@@ -76,17 +75,20 @@ The check looks at the *kept* sightings, which are those that aren't off the gri
 - A sighting *fits* a position if its bearing is within the tolerance of the direction to there, or if its station is no farther from there than `least_separation`.
 - A group *agrees* if it makes a fix alone, and every member fits that fix, even one that's in no crossing.
 - A group is *spread* if its crossings use three different stations, each at least `least_separation` from the other two.
-- A *way* leaves out one or two kept sightings, so that the rest agree and are spread, and none of those left out fits the rest's position. Ways that leave out two count only if no way leaves out one. With more than 40 kept sightings, no way is looked for.
+- A sighting's *spot* is all the kept sightings whose station is the same as its own, or closer to its own than `least_separation`.
+- A *way* leaves out one or two kept sightings, or a whole spot of any size, so that the rest agree and are spread, and none of those left out fits the rest's position. A whole spot counts as one, and other ways that leave out two count only if no way leaves out one. Ways that leave out the same sightings are one way. With more than 40 kept sightings, no way is looked for.
 
 | `fix.verdict` | What it means |
 |-|-|
 | `:unchecked` | You stated no tolerance. |
 | `:confirmed` | The kept sightings agree, and are spread. |
 | `:unconfirmed` | They agree, but aren't spread, so a bounce could go unseen. |
-| `:corrected` | They don't agree, and there's exactly one way. The fix is made from the rest. |
-| `:disputed(suspects)` | They don't agree, and there's no way, or more than one. The suspects are the indexes that any way leaves out, in order, and there may be none. |
+| `:corrected` | They don't agree, and there's exactly one way, which leaves out two sightings at most. The fix is made from the rest. |
+| `:disputed(suspects)` | They don't agree, and there's no way, or more than one, or the only one leaves out three or more. The suspects are the indexes that any way leaves out, in order, and there may be none. |
 
 A corrected fix refuses each sighting that it leaves out as `:bounced(i, miss)`, where `miss` is how far it points from the position, from 0 to 1800 tenths. Its pairs aren't listed, and its copies are still refused as repeats of it. Under any other verdict the fix is the one that you'd get unchecked, so **a disputed fix still has any bounce in it**. A check never makes or loses a fix.
+
+**To settle a dispute, take a bearing from a new place.** Whatever turned a suspect's bearing is likely to turn it again, and more readings from one spot don't show which spot is wrong.
 
 ### How often it's right
 Each row is 10,000 simulated fixes with 3° errors and a tolerance of 9°. The stations stood all round the animal, 500 to 1,500 m from it, and a bounce turned one bearing by 20° to 90°, unless the row says otherwise. The first four columns of numbers are percentages, and the last two are the median miss.
@@ -173,6 +175,7 @@ All of that holds for a checked fix too, though the check itself is only tested 
 - A fix is unchecked just when no tolerance was stated.
 - In a confirmed or unconfirmed fix, every kept sighting fits. In a disputed one, some kept sighting doesn't. A confirmed fix is spread.
 - Only a corrected fix refuses anything as bounced, and it refuses one or two. Those don't fit its position, and all the other kept sightings do, and are spread. Each such refusal gives the miss from that position.
+- A fix is never corrected when leaving out a different whole spot is also a way.
 - A corrected fix has just the crossings of the unchecked one that have no bounced sighting in them. Any other fix has the unchecked one's position, ellipse, crossings and refusals.
 
 These are proved about follow-ups:
@@ -190,7 +193,8 @@ These are proved about follow-ups:
 - The position and the ellipse. They're compared with cases worked by hand, of up to 60 bearings that disagree, with a textbook least-squares fit, and with simulated bearings that have errors of 2°, 5° and 10°. They're also tried with up to 60 bearings from one side, and with a stray bearing from beside a station or from far away.
 - That working out the position and the ellipse never panics, and gives finite numbers, and that a check never panics.
 - Whether a sighting fits, and how far it misses. That's tried all round the compass, on both sides of each limit.
-- That no spread group and no way is overlooked, that a corrected fix had only one way, and who the suspects are. They're compared with a slow model over 2,000 scenes.
+- That no spread group is overlooked, nor any way but a whole spot, that a corrected fix had only one way, and who the suspects are. They're compared with a slow model over 2,000 scenes, and again with bearings retaken.
+- That reading a bounced suspect again from its spot gets no good bearing blamed. That's tried on the disputes among 2,000 outings with four stations.
 - That a corrected fix's position and ellipse are, to the last bit, those of the list without the bounced sightings and their copies. The proofs leave out that the shorter list's different indexes change nothing.
 - Comparing fixes with `==`.
 - The table of how often the check is right, which test/check_rates.stet makes, and its speed, which test/check_time.stet measures.

@@ -159,13 +159,7 @@ proof fn verdict_is_true(fix: Fix, sightings: [Sighting], rules: Rules, settings
 }
 
 proof fn way_has_one_or_two(refusals: [Refusal], way: Map<Int, Miss>) {
-  require not way.is_empty()
-  require any a: Int {
-    any b: Int {
-      every index, _ in way { index == a or index == b }
-    }
-  }
-
+  require 1 <= way.size <= 2
   require every i: Int { is_bounced(refusals, i) == way.has(i) }
 
   claim has_one_or_two_bounces(refusals)

@@ -57,7 +57,7 @@ pub fn is_spread(crossings: [Crossing], least_separation: Int) -> Bool {
   false
 }
 
-fn are_apart(a: EastNorth, b: EastNorth, least_separation: Int) -> Bool {
+pub fn are_apart(a: EastNorth, b: EastNorth, least_separation: Int) -> Bool {
   a != b and (b - a).length() >= F64(least_separation)
 }
 

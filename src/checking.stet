@@ -1,5 +1,5 @@
 // Checks whether the sightings agree on a fix, and if they don't, looks for the ones that bounced.
-import ./agreement { Tolerance, is_spread }
+import ./agreement { Tolerance, are_apart, is_spread }
 import ./estimate { BearingError }
 import ./plane { EastNorth }
 import ./lemmas { without }
@@ -15,10 +15,11 @@ pub type Verdict =
   | confirmed
   // They agree, but aren't spread, so a bounce could go unseen.
   | unconfirmed
-  // They don't agree, and there's just one way to mend that. The fix is made from the rest.
+  // They don't agree, and there's just one way to mend that, which leaves out two sightings at
+  // most. The fix is made from the rest.
   | corrected
-  // They don't agree, and there's no way to mend that, or more than one. It holds the suspects,
-  // which are the indexes that any way leaves out, in order.
+  // They don't agree, and can't be corrected. It holds the suspects, which are the indexes that any
+  // way leaves out, in order.
   | disputed(List<Size>)
 
 pub Verdict is Shown {
@@ -34,8 +35,8 @@ pub Verdict is Shown {
   }
 }
 
-// The one or two sightings to leave out so that the rest agree and are spread. The key is a
-// sighting's index, and the value is how far it points from the rest's position.
+// The sightings to leave out so that the rest agree and are spread: one, two or a whole spot. The
+// key is a sighting's index, and the value is how far it points from the rest's position.
 type Way = Map<Int, Miss>
 
 // Nothing has bounced unless the verdict is corrected.
@@ -51,7 +52,7 @@ pub fn Check.judge(self, kept: [Kept], crossings: [Crossing], position: EastNort
   claim (result.verdict is :confirmed) == (agrees and is_spread(crossings, @least_separation))
   claim (result.verdict is :unconfirmed) == (agrees and not is_spread(crossings, @least_separation))
   claim if result.verdict is :corrected {
-    kept.size <= 40 and @is_way(result.bounced, kept, crossings)
+    kept.size <= 40 and 1 <= result.bounced.size <= 2 and @is_way(result.bounced, kept, crossings)
   } else {
     result.bounced.is_empty()
   }
@@ -74,7 +75,7 @@ pub fn Check.judge(self, kept: [Kept], crossings: [Crossing], position: EastNort
   }
 
   ways = @ways(kept, crossings)
-  if ways is [only] { return Finding { verdict: :corrected, bounced: only } }
+  if ways is [only] and only.size is 1 | 2 { return Finding { verdict: :corrected, bounced: only } }
 
   suspects = kept.map(member => member.index).filter(index => ways.any(way => way.has(index)))
   Finding { verdict: :disputed(suspects) }
@@ -82,19 +83,38 @@ pub fn Check.judge(self, kept: [Kept], crossings: [Crossing], position: EastNort
 
 fn Check.ways(self, kept: [Kept], crossings: [Crossing]) -> List<Way> {
   claim every way in result { kept.size <= 40 and @is_way(way, kept, crossings) }
+  claim every member in kept {
+    if kept.size <= 40 and @spot_is_way(member, kept, crossings) {
+      any way in result { @is_spot(way, member, kept) }
+    }
+  }
 
   var ways = List<Way>()
   if kept.size > most_searched { return ways }
 
-  for member in kept {
-    if @way_without([member.index], kept, crossings) is some(way) { ways.push(way) }
+  // A whole spot counts as one, since the same cliff may turn every bearing that's taken there.
+  groups = @singles_and_spots(kept)
+  for at, group in groups {
+    invariant every way in ways { @is_way(way, kept, crossings) }
+    invariant every center in kept {
+      if @spot_is_way(center, kept, crossings)
+          and any k in 0..at { @lists_spot(groups[k], center, kept) } {
+        any way in ways { @is_spot(way, center, kept) }
+      }
+    }
+
+    if @way_without(group, kept, crossings) is some(way) { ways.push(way) }
   }
 
-  // Ways that leave out two count only if no way leaves out one.
+  // Other ways that leave out two count only if there's none of those.
   if not ways.is_empty() { return ways }
 
   for i, first in kept {
+    invariant every way in ways { @is_way(way, kept, crossings) }
+
     for second in kept[i + 1..] {
+      invariant every way in ways { @is_way(way, kept, crossings) }
+
       if @way_without([first.index, second.index], kept, crossings) is some(way) { ways.push(way) }
     }
   }
@@ -102,14 +122,48 @@ fn Check.ways(self, kept: [Kept], crossings: [Crossing]) -> List<Way> {
   ways
 }
 
-// Returns none unless leaving out the sightings at these indexes is a way.
-fn Check.way_without(self, left_out: [Size], kept: [Kept], crossings: [Crossing]) -> Way? {
-  proved require 1 <= left_out.size <= 2
-  proved require every index in left_out {
-    any member in kept { member.index == index }
+// Each sighting alone, and each one's spot, with no group listed twice.
+fn Check.singles_and_spots(self, kept: [Kept]) -> List<List<Size>> {
+  claim every group in result { are_all_kept(group, kept) }
+  claim every center in kept {
+    any group in result { @lists_spot(group, center, kept) }
   }
 
+  var groups = List<List<Size>>()
+  for at, member in kept {
+    invariant every group in groups { are_all_kept(group, kept) }
+    invariant every k in 0..at {
+      any group in groups { @lists_spot(group, kept[k], kept) }
+    }
+
+    groups.push_unique([member.index])
+    groups.push_unique(@spot_of(member, kept))
+  }
+
+  groups
+}
+
+// The indexes of the kept sightings that were taken at or beside this one's station.
+fn Check.spot_of(self, center: Kept, kept: [Kept]) -> List<Size> {
+  claim @lists_spot(result, center, kept)
+
+  here = center.sighting.station
+  spot = kept.filter(member => not are_apart(here, member.sighting.station, @least_separation))
+  spot.map(member => member.index)
+}
+
+// Returns none unless leaving out the sightings at these indexes is a way.
+fn Check.way_without(self, left_out: [Size], kept: [Kept], crossings: [Crossing]) -> Way? {
+  proved require are_all_kept(left_out, kept)
+
   claim if result is some(way) { @is_way(way, kept, crossings) }
+
+  // If they're a whole spot, and that's a way, it's found.
+  claim every center in kept {
+    if @spot_is_way(center, kept, crossings) and @lists_spot(left_out, center, kept) {
+      result is some(way) and @is_spot(way, center, kept)
+    }
+  }
 
   // Each pair is screened by itself, so these are the crossings that the rest would make alone.
   rest = crossings.filter(crossing => {
@@ -139,8 +193,6 @@ fn Check.way_without(self, left_out: [Size], kept: [Kept], crossings: [Crossing]
   }
 
   prove every index: Size { way.has(index) == left_out.has(index) }
-  prove way.has(left_out[0])
-  prove every index, _ in way { index == left_out[0] or index == left_out[left_out.size - 1] }
   prove identical(rest, without(crossings, way))
   way
 }
@@ -149,20 +201,14 @@ fn Check.fits(self, member: Kept, position: EastNorth) -> Bool {
   agreement.fits(member.sighting, position, @tolerance, @least_separation)
 }
 
-// The rest are spread, and the way names just the one or two kept sightings that don't fit them.
+// The rest are spread, and the way names just the kept sightings that don't fit them.
 pub spec fn Check.is_way(self, way: Way, kept: [Kept], crossings: [Crossing]) -> Bool {
   opaque
 
   rest = without(crossings, way)
   if rest.is_empty() { return false }
   position = estimate.from_crossings(rest, @bearing_error).position
-  not way.is_empty()
-    and (any a: Int {
-      any b: Int {
-        every index, _ in way { index == a or index == b }
-      }
-    })
-    and is_spread(rest, @least_separation)
+  is_spread(rest, @least_separation)
     and (every member in kept { @fits(member, position) != way.has(member.index) })
     and every index, miss in way {
       any member in kept {
@@ -195,5 +241,15 @@ pub spec fn Check.is_in_spot(self, index: Int, center: Kept, kept: [Kept]) -> Bo
     there = member.sighting.station
     member.index == index
       and (here == there or not ((there - here).length() >= F64(@least_separation)))
+  }
+}
+
+spec fn Check.lists_spot(self, group: [Size], center: Kept, kept: [Kept]) -> Bool {
+  every index: Size { group.has(index) == @is_in_spot(index, center, kept) }
+}
+
+spec fn are_all_kept(group: [Size], kept: [Kept]) -> Bool {
+  every index in group {
+    any member in kept { member.index == index }
   }
 }

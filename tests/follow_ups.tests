@@ -1,7 +1,7 @@
 // Follow-ups, on cases that were worked out beforehand.
 import bearings { Fix, NoFix, Settings, Sighting, Waiver, locate, locate_unguarded }
 import /src/samples { logged, noon }
-import ./cases { a, b, beside_a, c, checked, has_axes, is_at, unchecked, x }
+import ./cases { a, b, beside_a, c, checked, d, e, has_axes, is_at, unchecked, x }
 
 // The same sighting, taken this long after noon.
 fn taken(sighting: Sighting, after: Duration) -> Sighting {
@@ -24,9 +24,9 @@ test "a follow-up of an unchecked fix is unchecked" {
   expect fix.verdict == :unchecked and is_as_from_abc(fix)
 }
 
-test "taking a suspect again settles a dispute" {
-  first = locate([a, logged(0.0, 1000.0, 1800), b, logged(-1000.0, 0.0, 600)], noon, checked)
-  expect first.verdict == :disputed([2, 3]) and first.sightings[3] == logged(-1000.0, 0.0, 600)
+test "a suspect that comes out true the next time settles a dispute" {
+  first = locate([a, d, b, e], noon, checked)
+  expect first.verdict == :disputed([2, 3]) and first.sightings[3] == e
 
   fix = first.follow_up([taken(logged(-1000.0, 0.0, 900), 3m)], noon + 3m)
   expect fix.verdict == :corrected and is_at(fix, 0.0, 0.0) and has_axes(fix, 60.4, 60.4)
