@@ -1,6 +1,6 @@
 import random
 import ./compass { Bearing }
-import ./samples { aimed, animal, noon, turned }
+import ./samples { aimed, animal, is_inside, noon, noisy, turned }
 import ./screening { Rules, Sighting, screen }
 
 // Unless a test says otherwise, the bearings are said to be good to 2 degrees.
@@ -148,13 +148,7 @@ test "the fix is the same on a map that's moved, turned and scaled" (turn: Beari
     == (before.ellipse.orientation.tenths + turn.tenths) % 1800
 }
 
-fn holds_animal(found: Estimate) -> Bool {
-  radians = (F64(found.ellipse.orientation.tenths) / 10.0).to_radians()
-  offset = animal - found.position
-  along = offset.east * radians.sin() + offset.north * radians.cos()
-  across = offset.east * radians.cos() - offset.north * radians.sin()
-  (along / found.ellipse.semi_major).hypot(across / found.ellipse.semi_minor) <= 1.0
-}
+fn holds_animal(found: Estimate) -> Bool { is_inside(animal - found.position, found.ellipse) }
 
 test "one wild bearing, as from an echo, widens the ellipse enough to hold the animal" {
   good = [aimed(0), aimed(700, 1500.0), aimed(1400, 800.0), aimed(2200, 1200.0), aimed(2900)]
@@ -217,12 +211,6 @@ test "a station that's logged far from the rest doesn't drag the fix away" (stra
   good = [aimed(0), aimed(700, 1500.0), aimed(1400, 800.0), aimed(2200, 1200.0), aimed(2900)]
   found = estimate_of(good + [Sighting { station: zero, bearing: stray, taken: noon }])
   expect (found.position - animal).length() < 1.0
-}
-
-fn noisy(stations: [Sighting], error: BearingError, edit rng: random.Rng) -> List<Sighting> {
-  stations.map(sighting => {
-    turned(sighting, (rng.normal() * F64(error)).round().to_int() else panic("it's finite"))
-  })
 }
 
 // How many of 2,000 ellipses hold the animal, when the bearings are as noisy as they're said to be.

@@ -1,5 +1,7 @@
-// Sightings for the other tests to use.
+// Sightings and helpers for the other tests to use.
+import random
 import ./compass { Bearing }
+import ./ellipse { Ellipse }
 import ./plane { EastNorth }
 import ./screening { Sighting }
 
@@ -20,4 +22,19 @@ pub fn logged(east: F64, north: F64, tenths: Int, age: Duration = 0s) -> Sightin
 // The same sighting, with its antenna turned away by some tenths.
 pub fn turned(sighting: Sighting, tenths: Int) -> Sighting {
   Sighting { ..sighting, bearing: sighting.bearing.adjusted(tenths) }
+}
+
+// The same sightings, each with a normal error of this deviation.
+pub fn noisy(stations: [Sighting], error: Int, edit rng: random.Rng) -> List<Sighting> {
+  stations.map(sighting => {
+    turned(sighting, (rng.normal() * F64(error)).round().to_int() else panic("it's finite"))
+  })
+}
+
+// The offset is from the ellipse's center.
+pub fn is_inside(offset: EastNorth, ellipse: Ellipse) -> Bool {
+  radians = (F64(ellipse.orientation.tenths) / 10.0).to_radians()
+  along = offset.east * radians.sin() + offset.north * radians.cos()
+  across = offset.east * radians.cos() - offset.north * radians.sin()
+  (along / ellipse.semi_major).hypot(across / ellipse.semi_minor) <= 1.0
 }
