@@ -26,7 +26,7 @@ test "a tracker that's well away doesn't widen it" {
 }
 
 // True bearings from one place, a second apart.
-fn tower(tenths: Int, range: F64, count: Size) -> List<Sighting> {
+fn readings(tenths: Int, range: F64, count: Size) -> List<Sighting> {
   List.filled_by(count, i => aimed(tenths, range, i * 1s))
 }
 
@@ -46,5 +46,51 @@ fn hits(sightings: [Sighting], bearing_error: BearingError) -> Int {
 test "the ellipse holds the animal 90 times in 100, from 10 tower bearings or from 60" {
   count = each(10, 30, 60)
   (far, near, error) = each((2000.0, 100.0, 50), (2000.0, 50.0, 50), (3000.0, 100.0, 20))
-  expect hits(tower(0, far, count) + [aimed(2700, near)], error) >= 900
+  expect hits(readings(0, far, count) + [aimed(2700, near)], error) >= 900
+}
+
+// The tracker stands 5 to 300 m out, on either side, where its line and the tower's are 45 to 135
+// degrees apart. Sometimes it takes a few bearings, and sometimes there's a second tower.
+fn outing(edit rng: random.Rng) -> List<Sighting> {
+  toward = rng.below(3600)
+  across = toward + rng.between(450, 1350) * if rng.chance(0.5) { 1 } else { -1 }
+  count = [10, 20, 40, 60][rng.below(4)]
+  var sightings = readings(toward, F64(rng.between(1500, 5000)), count)
+  if rng.chance(0.2) {
+    sightings += readings(toward + 1800, F64(rng.between(1500, 5000)), 10)
+  }
+
+  sightings += readings(across, F64(rng.between(5, 300)), if rng.chance(0.2) { 3 } else { 1 })
+  rng.shuffle(edit sightings)
+  sightings
+}
+
+test "it does so wherever they stand, and whatever the error" {
+  var rng = random.new(each(0..60))
+  expect hits(outing(edit rng), [10, 20, 50, 100][rng.below(4)]) >= 900
+}
+
+// An ellipse could hold the animal just by being huge.
+test "more true bearings from the tower never make it longer than one does" {
+  settings = Settings { window: 10m, bearing_error: each(10, 50, 100) }
+  tracker = aimed(each(450, 900, 1350, 2700), each(5.0, 50.0, 300.0))
+  one = locate([aimed(0, 2000.0), tracker], noon, settings).ellipse
+  for count in [2, 5, 10, 60] {
+    many = locate(readings(0, 2000.0, count) + [tracker], noon, settings).ellipse
+    expect many.semi_major < one.semi_major
+  }
+}
+
+// Each axis is a station's range times the error, times 2.4477, over the root of its count.
+test "with every station well away, it shrinks with each bearing as in a textbook" {
+  count = each(1, 10, 60, 200)
+  range = each(500.0, 1000.0, 3000.0)
+  bearing_error = each(20, 50, 100)
+  sightings = readings(0, 1900.0, count) + [aimed(900, range)]
+  found = locate(sightings, noon, Settings { window: 10m, bearing_error }).ellipse
+
+  spread = 2.44775 * (F64(bearing_error) / 10.0).to_radians()
+  (along, across) = (spread * 1900.0 / F64(count).sqrt(), spread * range)
+  expect found.semi_major.is_near(max(along, across), 0.01)
+  expect found.semi_minor.is_near(min(along, across), 0.01)
 }
