@@ -1,6 +1,7 @@
 # Notes
 
 ## Open questions
+- **How near is near, and how far is well away?** Rule 17 is for a near tracker, and a fix whose stations are all well away gets no stretch, but the ticket gives no distances. A fix only knows its own position, so the line is drawn from there, as below. In simulations, rule 17 was met with a tracker within 300 m, a tower beyond 1,500 m, lines that cross at 45° or more, and errors of up to 5°. With 10° errors it fell to 88 at the edge of that range, and lower at 30°, as README.md says. The other way, with 30 bearings from one station and all the stations 500 to 3,000 m out, about 1 ellipse in 1,000 is stretched with 2° errors, 4 in 100 with 5°, and 15 in 100 with 10°. Is that the right balance?
 - **May a plain follow-up keep the old fix's waiver?** The ticket on follow-ups says that any fix is followed up the same way as it was made. But then any code that's handed a rough fix could make new ones from shallow or stale bearings, with no marked call, which breaks rule 8. So we assume not. `follow_up` always has both guards on, and `follow_up_unguarded`, which is marked as an opt-out, keeps the waiver. If opting out once should do for all of a fix's follow-ups, reword rule 8 and make the two calls one.
 
 ## Rules that must always hold
@@ -20,6 +21,7 @@
 14. A follow-up is just the fix that the whole list gives at the new time, with the old fix's settings. It has the old fix's waiver only if it's made through the opt-out.
 15. Following up with sightings one at a time ends in the same fix as with all of them at once, so long as each step makes a fix and the last time is the same.
 16. A fix is never corrected when leaving out a different whole spot is also a way.
+17. With a far tower and a near tracker, the ellipse holds the animal at least 90 times in 100, from 10 tower bearings or from 60.
 
 README.md says what kept, fit, spread, spot and way mean.
 
@@ -31,6 +33,7 @@ README.md says what kept, fit, spread, spot and way mean.
 - A sighting whose station isn't a finite position within a billion meters of the origin is refused.
 - Each sighting or pair is refused for one reason, and a pair that has a refused sighting in it isn't listed as well. A station that's off the grid is reported ahead of a bad time, and both ahead of a repeat. A pair that's too close together is reported as that, ahead of parallel, behind and shallow. A pair is only called shallow if nothing else is wrong with it.
 - Every sighting that isn't a repeat counts as independent of the others, and all have the same bearing error. Only a corrected fix drops an outlier for disagreeing with the rest. In any other it widens the ellipse instead, and gains no weight by crossing another line close to a station.
+- The ellipse is only stretched for a near station if one of its sightings crosses five or more from far stations. Far means over twice as far from the position, and over six times as far once the position's likely push is taken off. The stretch never moves the position, and goes by the stated bearing error.
 - The ellipse doesn't use refused shallow pairs, even to widen itself, and the line stays at fifteen degrees whatever the bearing error.
 - The opt-out uses all that its waiver names, even when there's better data in the same list.
 - A bearing that's off by exactly the tolerance fits, and so does a station that's exactly the least separation from the position. Both allow a millionth, of a tenth or of a meter, so that rounding in the position doesn't decide a tie.

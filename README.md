@@ -147,9 +147,12 @@ fn main() {
 ## How far to trust a fix
 The position is a weighted mean of the accepted crossings, favoring square crossings and near stations. The ellipse comes from your `bearing_error`, and grows if three or more bearings disagree by more than that.
 
+If a far tower takes many bearings while a tracker stands near the animal, those that err toward the tracker cross behind it, and are refused. The rest put the position too far from the tracker, however many there are, so the ellipse is stretched along the tracker's line to allow for that. With a tower at 2 or 3 km, a tracker at 50 or 100 m and 2° or 5° errors, it held the animal 93 to 99 times in 100, from 10 to 60 bearings.
+
 Its 95% is a linear approximation. In simulations of well-spread stations it held the animal 95 or 96 times in 100 with 2° errors, and 92 to 96 with 5° or 10°. With one station at 100 m and the others at 2 and 3 km, it held 93 with 2° errors. It's too hopeful in these cases:
 - **Many pairs cross at close to 15°.** The errors then decide which pairs pass, and the fix falls short of the animal. With two stations 20° apart and 5° errors, it held 87 in 100. If the true angle is under 15° and only an error lifted it over, it usually misses. More bearings from the same side make this worse. From a 60° arc with 5° errors, 30 bearings held 89 and 200 held 68, and with 10° errors they held 69 and 5. Take a bearing from another side instead.
 - **One of a few bearings is wild,** as from an echo. It widens the ellipse, but not always enough, above all if its station is the nearest. With one bearing up to 60° out, it held 64 in 100 from three stations and 79 from five. That's without the check for a bounce.
+- **A near tracker has too little to go on.** With one bearing from it and one from a far tower, the ellipse is a sliver, and held 86 to 92 in 100. With 60 from the tower and two trackers that face each other, it held 86. With 10° errors and a tracker whose line is only 30° from the tower's, it held as few as 68. Stand square to the tower's line.
 - **Your logged position wanders as far as `least_separation`.** Stations' positions are taken as exact, so two bearings from one spot can then cross just ahead of it, and give a small ellipse there. With the usual 20 m, three bearings with 10° errors from one spot never gave a fix when the position's standard deviation was 3 m each way. They gave one once in 100 at 5 m, and 12 times in 100 at 10 m, and it always missed. State a separation of about seven times that deviation.
 - **A copy of a sighting was altered,** as by rounding its time. Any difference makes it a reading of its own, so it counts twice and shrinks the ellipse.
 
@@ -190,7 +193,7 @@ These are proved about follow-ups:
 ## What's only tested
 - Whether two lines meet ahead of their stations, and where. That's tried all round the compass, on both sides of the millimeter, and across the whole grid.
 - The distance between two stations. It's tried at every offset of whole meters up to 85 each way, ties included.
-- The position and the ellipse. They're compared with cases worked by hand, of up to 60 bearings that disagree, with a textbook least-squares fit, and with simulated bearings that have errors of 2°, 5° and 10°. They're also tried with up to 60 bearings from one side, and with a stray bearing from beside a station or from far away.
+- The position and the ellipse. They're compared with cases worked by hand, of up to 60 bearings that disagree, with a textbook least-squares fit, and with simulated bearings that have errors of 2°, 5° and 10°. They're also tried with up to 60 bearings from one side, with a stray bearing from beside a station or from far away, and over 60 layouts of a far tower and a near tracker.
 - That working out the position and the ellipse never panics, and gives finite numbers, and that a check never panics.
 - Whether a sighting fits, and how far it misses. That's tried all round the compass, on both sides of each limit.
 - That no spread group is overlooked, nor any way but a whole spot, that a corrected fix had only one way, and who the suspects are. They're compared with a slow model over 2,000 scenes, and again with bearings retaken.

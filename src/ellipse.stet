@@ -1,9 +1,9 @@
 // The error ellipse of a position.
 import ./compass { Bearing }
-import ./plane { EastNorth, cross }
+import ./plane { EastNorth, cross, dot }
 
 // A normal scatter in a plane has 95% of its points within this many standard deviations.
-const deviations = (-2.0 * (1.0 - 0.95).ln()).sqrt()
+pub const deviations = (-2.0 * (1.0 - 0.95).ln()).sqrt()
 
 pub data Ellipse {
   // Half the length and half the width, in meters.
@@ -28,7 +28,7 @@ pub fn from_errors(shifts: [EastNorth]) -> Ellipse {
   // The usual formula for the short axis subtracts, and for a thin ellipse can round to below zero.
   var along = 0.0, across = 0.0
   for shift in shifts {
-    along += (axis.east * shift.east + axis.north * shift.north).powi(2)
+    along += dot(axis, shift).powi(2)
     across += cross(axis, shift).powi(2)
   }
 

@@ -31,11 +31,13 @@ pub fn EastNorth.is_on_grid(self) -> Bool {
 // For two offsets of length 1, this is the sine of the counterclockwise angle from a to b.
 pub fn cross(a: EastNorth, b: EastNorth) -> F64 { a.east * b.north - a.north * b.east }
 
+// For two offsets of length 1, this is the cosine of the angle between them.
+pub fn dot(a: EastNorth, b: EastNorth) -> F64 { a.east * b.east + a.north * b.north }
+
 // The angle between a bearing and an offset, from 0 to 1800 tenths of a degree, unrounded.
 pub fn tenths_between(bearing: Bearing, offset: EastNorth) -> F64 {
   direction = EastNorth.toward(bearing)
-  ahead = direction.east * offset.east + direction.north * offset.north
-  cross(direction, offset).abs().atan2(ahead).to_degrees() * 10.0
+  cross(direction, offset).abs().atan2(dot(direction, offset)).to_degrees() * 10.0
 }
 
 // Where two lines meet, and how many meters that is along each from its station.

@@ -1,5 +1,5 @@
 // A far tower takes many bearings, while a tracker stands near the animal and takes one.
-import bearings { BearingError, Fix, Settings, Sighting, locate }
+import bearings { BearingError, Fix, Settings, Sighting, locate, locate_unguarded }
 import random
 import /src/samples { aimed, animal, is_inside, logged, noisy, noon }
 import ./cases { is_at }
@@ -81,11 +81,28 @@ test "more true bearings from the tower never make it longer than one does" {
   }
 }
 
+test "the stretch is finite in the most extreme geometry, and the same in any order" {
+  settings = Settings {
+    window: 10m,
+    bearing_error: each(1, 50, Int.max_value()),
+    least_separation: 0,
+  }
+
+  sightings = readings(0, each(2000.0, 9e8), 20) + [aimed(each(1, 900, 1799), each(0.01, 100.0))]
+  found = locate_unguarded(sightings, noon, settings, :shallow).ellipse
+  expect 0.0 < found.semi_minor <= found.semi_major < F64.infinity()
+
+  reversed = locate_unguarded(sightings.reversed(), noon, settings, :shallow).ellipse
+  expect (reversed.semi_major / found.semi_major).is_near(1.0, 1e-3)
+}
+
 // Each axis is a station's range times the error, times 2.4477, over the root of its count.
 test "with every station well away, it shrinks with each bearing as in a textbook" {
   count = each(1, 10, 60, 200)
-  range = each(500.0, 1000.0, 3000.0)
   bearing_error = each(20, 50, 100)
+
+  // With 10 degree errors, one of the tower's bearings in 14 would pass behind a tracker at 500 m.
+  range = each(if bearing_error < 100 { 500.0 } else { 600.0 }, 1000.0, 3000.0)
   sightings = readings(0, 1900.0, count) + [aimed(900, range)]
   found = locate(sightings, noon, Settings { window: 10m, bearing_error }).ellipse
 
