@@ -43,10 +43,15 @@ limit_to() {
   { cat unlimited; printf '\nlimits src/main.stet\n  %s\n' "$1"; } > package.stet
 }
 
+# Prints README.md's example number $1.
+readme_example() {
+  awk -v wanted="$1" '/^```/ { inside = /stet/ && ++seen == wanted; next } inside' \
+    "$package/README.md"
+}
+
 for example in 1 2 3; do
   echo "Example $example in README.md prints what its comment says."
-  awk -v wanted=$example '/^```/ { inside = /stet/ && ++seen == wanted; next } inside' \
-    "$package/README.md" > src/main.stet
+  readme_example $example > src/main.stet
   promised=$(sed -n 's|.*// This prints "\(.*\)"\.$|\1|p' src/main.stet)
   expect_printed "${promised:?the example should say what it prints}"
 
@@ -55,6 +60,26 @@ for example in 1 2 3; do
   expect_printed "$promised"
   cp unlimited package.stet
 done
+
+echo "The follow-up example keeps the newest bearings when a report comes late."
+readme_example 3 | sed '/^fn main/,$d' > radioed_in
+cat radioed_in - > src/main.stet <<'END'
+fn main() {
+  noon = Moment.epoch() + 12h
+  sightings = [
+    sighting(0.0, -1000.0, 0, noon - 3m),
+    sighting(1000.0, 0.0, 2700, noon),
+    sighting(-1000.0, 1000.0, 1350, noon),
+  ]
+
+  first = bearings.locate(sightings, noon, Settings { window: 10m, bearing_error: 20, tolerance: 60 })
+  fix = radioed_in(first, sighting(-1000.0, -1000.0, 850, noon - 1m))
+  Console.print("{fix.verdict} at {fix.time}, {fix.position.length().to_fixed(1)} m off")
+  for refusal in fix.refusals { Console.print("{refusal}") }
+}
+END
+expect_printed "corrected at 1970-01-01T12:00:00.000Z, 0.0 m off
+sighting 3 bounced, and points 40.0° from the fix"
 
 echo "Window.of and BearingError.of take just the valid settings."
 cat > src/main.stet <<'END'
