@@ -81,6 +81,32 @@ END
 expect_printed "corrected at 1970-01-01T12:00:00.000Z, 0.0 m off
 sighting 3 bounced, and points 40.0° from the fix"
 
+echo "Whenever each report was taken, the example ends in the whole list's fix for the newest."
+{ echo "import random"; cat radioed_in -; } > src/main.stet <<'END'
+fn main() {
+  settings = Settings { window: 10m, bearing_error: 20, tolerance: 60 }
+  var rng = random.new(1), wrong = 0
+  for _ in 0..500 {
+    start = Moment.epoch() + rng.below(10) * 1m
+    first = [sighting(0.0, -1000.0, 0, start), sighting(1000.0, 0.0, 2700, start)]
+    reports = List.filled_by(rng.between(1, 5), _ => {
+      taken = Moment.epoch() + rng.below(10) * 1m
+      sighting(F64(rng.between(-2000, 2000)), 1000.0, rng.below(3600), taken)
+    })
+
+    var fix = bearings.locate(first, start, settings)
+    for heard in reports { fix = radioed_in(fix, heard) catch _ { break } }
+
+    whole = first + reports
+    newest = whole.map(one => one.taken).max() else panic("there are sightings")
+    if fix != bearings.locate(whole, newest, settings) { wrong += 1 }
+  }
+
+  Console.print("{wrong} wrong")
+}
+END
+expect_printed "0 wrong"
+
 echo "Window.of and BearingError.of take just the valid settings."
 cat > src/main.stet <<'END'
 import wildlife/bearings { BearingError, Settings, Window }
