@@ -123,8 +123,11 @@ fn sighting(east: F64, north: F64, tenths: Int, taken: Moment) -> Sighting {
   Sighting { station: EastNorth { east, north }, bearing: Bearing.wrap(tenths), taken }
 }
 
-// This part of the program has neither the first list nor the settings.
-fn radioed_in(fix: Fix, heard: Sighting) -> Fix { fix.follow_up([heard], heard.taken) }
+// This part of the program has neither the first list nor the settings. A report may come late, so
+// it asks for the later of the two times.
+fn radioed_in(fix: Fix, heard: Sighting) -> Fix {
+  fix.follow_up([heard], max(fix.time, heard.taken))
+}
 
 fn main() {
   start = Clock.now() - 2m
@@ -139,7 +142,7 @@ fn main() {
 ```
 
 - The new sightings go after the old ones, so each old index keeps its meaning. Suspect 3 is `fix.sightings[3]`, in the old fix and the new.
-- The whole list is judged afresh at the new time, which may be before the old one. A sighting that was used may now be stale, and one that was refused may now be used. To change just the time, pass `[]`.
+- The whole list is judged afresh at the new time, which may be before the old one. A sighting that was used may now be stale or after the fix, and one that was refused may now be used. To change just the time, pass `[]`.
 - If no crossing is left, it fails with `NoFix`, which has the refusals of the whole list.
 - The old fix stays as it was, and the new one can be followed up in its turn. Each follow-up takes as long as `locate` does on the whole list.
 - **`follow_up` doesn't keep a waiver,** so that handing someone a rough fix gives them no unmarked way past the guards. It fails if only shallow or stale crossings are there to use. To follow up a fix just as it was made, waiver and all, call `follow_up_unguarded`. For a fix with no waiver, the two give the same answer.
@@ -201,7 +204,7 @@ These are proved about follow-ups:
 - That a corrected fix's position and ellipse are, to the last bit, those of the list without the bounced sightings and their copies. The proofs leave out that the shorter list's different indexes change nothing.
 - Comparing fixes with `==`.
 - The table of how often the check is right, which test/check_rates.stet makes, and its speed, which test/check_time.stet measures.
-- How the package looks to a program that imports it. test/importer.sh adds it to a new project, runs the examples above, and tries `Window.of`, `Separation.of`, `BearingError.of`, `Tolerance.of` and both ways to limit each opt-out. It also checks that the program can't alter a fix or import the private modules.
+- How the package looks to a program that imports it. test/importer.sh adds it to a new project, runs the examples above, gives the follow-up example late reports, and tries `Window.of`, `Separation.of`, `BearingError.of`, `Tolerance.of` and both ways to limit each opt-out. It also checks that the program can't alter a fix or import the private modules.
 
 ## What's checked at run time
 A negative window or `least_separation`, a `bearing_error` under 1, or a `tolerance` outside 1 to 900, is the caller's bug and panics. `Window.of`, `Separation.of`, `BearingError.of` and `Tolerance.of` return none for one instead.
