@@ -111,6 +111,7 @@ Each row is 10,000 simulated fixes with 3° errors and a tolerance of 9°. The s
 - **Three bearings can't say which one bounced.** At best the fix is disputed, with no suspects. Take four, or better five.
 - **A station that's close to the animal is hard to judge.** A small shift in the position is a large angle from there, so its good bearing is blamed more often. It also draws the position onto its own line, so its bounce is usually missed. Within `least_separation` of the position, it fits wherever it points.
 - **A small bounce often passes,** so even a confirmed fix may have one.
+- **A large bounce can be confirmed too,** as when the other two stations are in line with the animal. They then agree with a bearing that crosses their line anywhere, so a bounce of 40° has been confirmed 913 m from the animal. Don't rely on a fix from three stations if two of their bearings are nearly the same or opposite. Take another from a new place, well off that line. That shows the disagreement, and one more can show which bearing bounced.
 - **The more bearings there are, the likelier that a good one is past the tolerance** by chance, and is blamed. Leaving it out then costs little.
 
 ## Following up a fix

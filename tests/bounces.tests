@@ -126,6 +126,16 @@ test "if leaving out either of two would do, both are suspects and neither is re
   expect is_as_unchecked(fix, sightings)
 }
 
+test "a large bounce is confirmed by two stations in line with the animal, but not by more" {
+  three = locate([a, d, x], noon, checked)
+  expect three.verdict == :confirmed and is_at(three, 0.0, -912.5)
+  expect locate([a, d, x, b], noon, checked).verdict == :disputed([2, 3])
+
+  five = locate([a, d, x, b, c], noon, checked)
+  expect five.verdict == :corrected and is_at(five, 0.0, 0.0)
+  expect five.refusals == [:parallel(0, 1), :bounced(2, 400)]
+}
+
 // The cliff that turned E is still there.
 const e_again = logged(-1000.0, 0.0, 605)
 const e_yet_again = logged(-1000.0, 0.0, 595)
