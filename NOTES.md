@@ -32,7 +32,7 @@ README.md says what kept, fit, spread, spot and way mean.
 - Stations that are exactly the least separation apart are accepted. The distance is a straight line in floating point, with no margin, so a tie can round either way unless the coordinates are whole meters.
 - A sighting whose station isn't a finite position within a billion meters of the origin is refused.
 - Each sighting or pair is refused for one reason, and a pair that has a refused sighting in it isn't listed as well. A station that's off the grid is reported ahead of a bad time, and both ahead of a repeat. A pair that's too close together is reported as that, ahead of parallel, behind and shallow. A pair is only called shallow if nothing else is wrong with it.
-- Every sighting that isn't a repeat counts as independent of the others, and all have the same bearing error. Only a corrected fix drops an outlier for disagreeing with the rest. In any other it widens the ellipse instead, and gains no weight by crossing another line close to a station.
+- Every sighting that isn't a repeat counts as independent of the others, and all have the same bearing error. Only a corrected fix drops an outlier for disagreeing with the rest. In any other it's used, but gains no weight by crossing another line close to a station. A wild bearing usually widens the ellipse, but can shrink it, so a smaller ellipse doesn't show that a bearing was good.
 - The ellipse is only stretched for a near station if one of its sightings crosses five or more from far stations. Far means over twice as far from the position, and over six times as far once the position's likely push is taken off. The stretch never moves the position, and goes by the stated bearing error.
 - The ellipse doesn't use refused shallow pairs, even to widen itself, and the line stays at fifteen degrees whatever the bearing error.
 - The opt-out uses all that its waiver names, even when there's better data in the same list.

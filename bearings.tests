@@ -46,6 +46,16 @@ test "an echo that's heard a few steps from a station doesn't put the animal the
   expect miss < 50.0 and miss < fix.ellipse.semi_minor
 }
 
+test "a wild bearing can shrink the ellipse, if the lines nearly meet at the wrong place" {
+  good = [logged(-800.0, -1200.0, 337), logged(300.0, 1000.0, 1967)]
+  before = locate(good, noon, settings).ellipse
+  expect before.semi_major.is_near(515.1, 0.05) and before.semi_minor.is_near(73.0, 0.05)
+
+  fix = locate(good + [logged(-200.0, -800.0, 3140)], noon, settings)
+  expect is_at(fix, -382.8, -622.5)
+  expect fix.ellipse.semi_major.is_near(184.7, 0.05) and fix.ellipse.semi_minor.is_near(47.6, 0.05)
+}
+
 test "a stale bearing changes nothing, wherever it points" (bearing: Bearing, error: i16) {
   good = [turned(aimed(0), 20), aimed(1200), aimed(2400)]
   stale = turned(aimed(bearing.tenths, age: 11m), error)
