@@ -2,7 +2,6 @@
 
 ## Open questions
 - **How near is near, and how far is well away?** Rule 17 is for a near tracker, and a fix whose stations are all well away gets no stretch, but the ticket gives no distances. A fix only knows its own position, so the line is drawn from there, as below. In simulations, rule 17 was met with a tracker within 300 m, a tower beyond 1,500 m, lines that cross at 45° or more, and errors of up to 5°. With 10° errors it fell to 88 at the edge of that range, and lower at 30°, as README.md says. The other way, with 30 bearings from one station and all the stations 500 to 3,000 m out, about 1 ellipse in 1,000 is stretched with 2° errors, 4 in 100 with 5°, and 15 in 100 with 10°. Is that the right balance?
-- **May a plain follow-up keep the old fix's waiver?** The ticket on follow-ups says that any fix is followed up the same way as it was made. But then any code that's handed a rough fix could make new ones from shallow or stale bearings, with no marked call, which breaks rule 8. So we assume not. `follow_up` always has both guards on, and `follow_up_unguarded`, which is marked as an opt-out, keeps the waiver. If opting out once should do for all of a fix's follow-ups, reword rule 8 and make the two calls one.
 
 ## Rules that must always hold
 1. Every stored bearing is between 0 and 3599 tenths, however often it's adjusted or corrected.
