@@ -182,7 +182,7 @@ All of that holds for a checked fix too, though the check itself is only tested 
 - A fix is unchecked just when no tolerance was stated.
 - In a confirmed or unconfirmed fix, every kept sighting fits. In a disputed one, some kept sighting doesn't. A confirmed fix is spread.
 - Only a corrected fix refuses anything as bounced, and it refuses one or two. Those don't fit its position, and all the other kept sightings do, and are spread. Each such refusal gives the miss from that position.
-- A fix is never corrected when leaving out a different whole spot is also a way.
+- A fix is never corrected when leaving out a different whole spot is also a way. That rests on the check's own judgment of whether the rest fit and are spread, which is tested as below.
 - A corrected fix has just the crossings of the unchecked one that have no bounced sighting in them. Any other fix has the unchecked one's position, ellipse, crossings and refusals.
 
 These are proved about follow-ups:

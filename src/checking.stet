@@ -95,7 +95,7 @@ fn Check.ways(self, kept: [Kept], crossings: [Crossing]) -> List<Way> {
   // A whole spot counts as one, since the same cliff may turn every bearing that's taken there.
   groups = @singles_and_spots(kept)
   for at, group in groups {
-    invariant every way in ways { @is_way(way, kept, crossings) }
+    // Each spot that's been tried has been found, if it's a way.
     invariant every center in kept {
       if @spot_is_way(center, kept, crossings)
           and any k in 0..at { @lists_spot(groups[k], center, kept) } {
@@ -113,8 +113,6 @@ fn Check.ways(self, kept: [Kept], crossings: [Crossing]) -> List<Way> {
     invariant every way in ways { @is_way(way, kept, crossings) }
 
     for second in kept[i + 1..] {
-      invariant every way in ways { @is_way(way, kept, crossings) }
-
       if @way_without([first.index, second.index], kept, crossings) is some(way) { ways.push(way) }
     }
   }
@@ -130,12 +128,7 @@ fn Check.singles_and_spots(self, kept: [Kept]) -> List<List<Size>> {
   }
 
   var groups = List<List<Size>>()
-  for at, member in kept {
-    invariant every group in groups { are_all_kept(group, kept) }
-    invariant every k in 0..at {
-      any group in groups { @lists_spot(group, kept[k], kept) }
-    }
-
+  for member in kept {
     groups.push_unique([member.index])
     groups.push_unique(@spot_of(member, kept))
   }
@@ -235,6 +228,7 @@ spec fn Check.is_spot(self, way: Way, center: Kept, kept: [Kept]) -> Bool {
   every index: Size { way.has(index) == @is_in_spot(index, center, kept) }
 }
 
+// The index is that of a kept sighting whose station is the center's, or too close to pair with it.
 pub spec fn Check.is_in_spot(self, index: Int, center: Kept, kept: [Kept]) -> Bool {
   here = center.sighting.station
   any member in kept {
