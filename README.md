@@ -149,14 +149,16 @@ fn main() {
 - **`follow_up` doesn't keep a waiver,** so that handing someone a rough fix gives them no unmarked way past the guards. It fails if only shallow or stale crossings are there to use. To follow up a fix just as it was made, waiver and all, call `follow_up_unguarded`. For a fix with no waiver, the two give the same answer.
 
 ## How far to trust a fix
-The position is a weighted mean of the accepted crossings, favoring square crossings and near stations. The ellipse comes from your `bearing_error`, and grows if three or more bearings disagree by more than that.
+The position is a weighted mean of the accepted crossings, favoring square crossings and near stations. The ellipse comes from your `bearing_error`, and grows if three or more bearings disagree by more than that. Every sighting that isn't a repeat counts as independent of the others, and all have the same error.
 
 If a far tower takes many bearings while a tracker stands near the animal, those that err toward the tracker cross behind it, and are refused. The rest put the position too far from the tracker, however many there are, so the ellipse is stretched along the tracker's line to allow for that. With a tower at 2 or 3 km, a tracker at 50 or 100 m and 2° or 5° errors, it held the animal 93 to 99 times in 100, from 10 to 60 bearings.
+
+An ellipse is sometimes stretched though every station is well away, since a fix only knows its own position. With 30 bearings from one station, and all the stations 500 to 3,000 m out, that happens to about 1 ellipse in 1,000 with 2° errors, 4 in 100 with 5°, and 15 in 100 with 10°.
 
 Its 95% is a linear approximation. In simulations of well-spread stations it held the animal 95 or 96 times in 100 with 2° errors, and 92 to 96 with 5° or 10°. With one station at 100 m and the others at 2 and 3 km, it held 93 with 2° errors. It's too hopeful in these cases:
 - **Many pairs cross at close to 15°.** The errors then decide which pairs pass, and the fix falls short of the animal. With two stations 20° apart and 5° errors, it held 87 in 100. If the true angle is under 15° and only an error lifted it over, it usually misses. More bearings from the same side make this worse. From a 60° arc with 5° errors, 30 bearings held 89 and 200 held 68, and with 10° errors they held 69 and 5. Take a bearing from another side instead.
 - **One of a few bearings is wild,** as from an echo. It usually widens the ellipse, but not always enough, above all if its station is the nearest. It can even shrink it, if the lines then nearly meet at the wrong place, so **a smaller ellipse doesn't show that a new bearing was good**. With one bearing up to 60° out, it held 64 in 100 from three stations and 79 from five. That's without the check for a bounce.
-- **A near tracker has too little to go on.** With one bearing from it and one from a far tower, the ellipse is a sliver, and held 86 to 92 in 100. With 60 from the tower and two trackers that face each other, it held 86. With 10° errors and a tracker whose line is only 30° from the tower's, it held as few as 68. Stand square to the tower's line.
+- **A near tracker has too little to go on.** With one bearing from it and one from a far tower, the ellipse is a sliver, and held 86 to 92 in 100. With 60 from the tower and two trackers that face each other, it held 86. With 10° errors it held 88 with the tracker at 300 m and the tower at 1,500 m, and as few as 68 when their lines were only 30° apart. Stand square to the tower's line.
 - **Your logged position wanders as far as `least_separation`.** Stations' positions are taken as exact, so two bearings from one spot can then cross just ahead of it, and give a small ellipse there. With the usual 20 m, three bearings with 10° errors from one spot never gave a fix when the position's standard deviation was 3 m each way. They gave one once in 100 at 5 m, and 12 times in 100 at 10 m, and it always missed. State a separation of about seven times that deviation.
 - **A copy of a sighting was altered,** as by rounding its time. Any difference makes it a reading of its own, so it counts twice and shrinks the ellipse.
 
