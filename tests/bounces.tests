@@ -184,6 +184,30 @@ test "a spot of three is too many to leave out, but they're the suspects" {
   expect is_as_unchecked(fix, sightings)
 }
 
+test "of three stations in a row, only the middle one's spot has all three" {
+  first_six = [a, d, b, c, logged(-1000.0, -15.0, 600), e]
+  all_bounced = locate(first_six + [logged(-1000.0, 15.0, 600)], noon, checked)
+  expect all_bounced.verdict == :disputed([4, 5, 6]) and is_at(all_bounced, -87.8, 382.8)
+
+  // The spot at the south end leaves out the two that bounced, and keeps the good one.
+  fix = locate(first_six + [logged(-1000.0, 15.0, 909)], noon, checked)
+  expect fix.verdict == :corrected and is_at(fix, 0.0, -0.3)
+  expect fix.refusals.filter(refusal => refusal is :bounced(_, _))
+    == [:bounced(4, 292), :bounced(5, 300)]
+}
+
+test "a sighting that's in no crossing is still in its spot" {
+  fix = locate([a, d, b, c, e, e_again, logged(-1000.0, 0.0, 2700)], noon, checked)
+  expect pairs(fix).all(((_, second)) => second != 6)
+  expect fix.verdict == :disputed([4, 5, 6]) and is_at(fix, -55.1, 341.0)
+}
+
+test "a bearing that's 60.4 off doesn't fit a tolerance of 60, though its miss is given as 60" {
+  near = [logged(0.0, -100.0, 0), logged(100.0, 0.0, 2700), logged(-100.0, 100.0, 1350)]
+  fix = locate(near + [logged(-3.0, -3000.0, 61)], noon, checked)
+  expect fix.verdict == :corrected and is_at(fix, 0.0, 0.0) and fix.refusals == [:bounced(3, 60)]
+}
+
 test "it's no way if the rest aren't spread" {
   sightings = [a, b, beside_a, x]
   fix = locate(sightings, noon, checked)

@@ -95,6 +95,16 @@ test "a sighting that bounced is used again if it can no longer be singled out" 
   expect fix.verdict == :disputed([]) and fix.refusals == [:behind(1, 3), :stale(2)]
 }
 
+test "a spot of three bounces is left out once one of them goes stale" {
+  spot = [taken(e, -10m), logged(-1000.0, 0.0, 605), logged(-1000.0, 0.0, 595)]
+  first = locate([a, d, b, c] + spot, noon, checked)
+  expect first.verdict == :disputed([4, 5, 6]) and is_at(first, -65.5, 385.3)
+
+  fix = first.follow_up([], noon + 1m)
+  expect fix.verdict == :corrected and is_at(fix, 0.0, 0.0) and has_axes(fix, 78.3, 56.2)
+  expect fix.refusals == [:parallel(0, 1), :stale(4), :bounced(5, 295), :bounced(6, 305)]
+}
+
 test "there's no fix for a time that's far from every sighting" {
   first = locate([a, b], noon, checked)
   ages = 80_000_000h

@@ -2,27 +2,57 @@
 import bearings { BearingError, Fix, Settings, Sighting, locate, locate_unguarded }
 import random
 import /src/samples { aimed, animal, is_inside, logged, noisy, noon }
-import ./cases { is_at }
+import ./cases { has_axes, is_at }
 
-// The animal is at the origin. The tower's bearings average due north, and the tracker's is true.
+// The animal is at the origin. A tower that's 2 km south of it reads these tenths, a second apart.
+fn tower_fix(tenths: [Int], trackers: [Sighting]) -> Fix {
+  tower = List.filled_by(tenths.size, i => logged(0.0, -2000.0, tenths[i], i * 1s))
+  locate(tower + trackers, noon, Settings { window: 10m, bearing_error: 50 })
+}
+
+// The tower's bearings average due north, and the tracker's is true.
 fn worked_fix(tracker_east: F64) -> Fix {
-  tower = List.filled_by(30, i => logged(0.0, -2000.0, [3530, 3565, 0, 35, 70][i % 5], i * 1s))
-  locate(tower + [logged(tracker_east, 0.0, 2700)], noon, Settings {
-    window: 10m,
-    bearing_error: 50,
-  })
+  tenths = List.filled_by(30, i => [3530, 3565, 0, 35, 70][i % 5])
+  tower_fix(tenths, [logged(tracker_east, 0.0, 2700)])
 }
 
 test "the ellipse holds the animal, though some of the tower's bearings pass behind the tracker" {
   fix = worked_fix(100.0)
   expect is_inside(fix.position * -1.0, fix.ellipse) and fix.ellipse.semi_major < 427.0
   expect fix.refusals.count(refusal => refusal is :behind(_, _)) == 12 and fix.crossings.size == 18
+  expect is_at(fix, -122.3, 0.0) and has_axes(fix, 165.7, 41.0)
 }
 
 test "a tracker that's well away doesn't widen it" {
   fix = worked_fix(1000.0)
   expect is_at(fix, 0.0, 0.0)
   expect fix.ellipse.semi_major.is_near(209.0, 0.5) and fix.ellipse.semi_minor.is_near(79.0, 0.5)
+}
+
+test "the stretch begins with the tower's fifth bearing, which can lengthen the ellipse" {
+  tracker = logged(50.0, 0.0, 2700)
+  four = tower_fix([0; 4], [tracker])
+  expect is_at(four, 0.0, 0.0) and has_axes(four, 213.6, 10.7)
+
+  five = tower_fix([0; 5], [tracker])
+  expect is_at(five, 0.0, 0.0) and has_axes(five, 306.8, 10.7)
+}
+
+test "the ellipse is stretched further for a tracker that stands beyond the animal" {
+  short = tower_fix([0; 30], [logged(100.0, -100.0, 3150)])
+  expect is_at(short, 0.0, 0.0) and has_axes(short, 327.8, 30.1)
+
+  beyond = tower_fix([0; 30], [logged(100.0, 100.0, 2250)])
+  expect is_at(beyond, 0.0, 0.0) and has_axes(beyond, 363.4, 30.1)
+}
+
+test "the stretches for two trackers that face each other don't cancel" {
+  east = logged(100.0, 0.0, 2700)
+  one = tower_fix([0; 30], [east])
+  expect is_at(one, 0.0, 0.0) and has_axes(one, 230.9, 21.4)
+
+  two = tower_fix([0; 30], [east, logged(-100.0, 0.0, 900)])
+  expect is_at(two, 0.0, 0.0) and has_axes(two, 230.9, 15.1)
 }
 
 // True bearings from one place, a second apart.
