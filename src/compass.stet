@@ -8,6 +8,8 @@ pub type Tenths = Int where 0 <= it <= 3599
 // The acute or right angle between two lines, in tenths of a degree.
 pub type CrossingAngle = Int where 0 <= it <= 900
 
+pub fn to_radians(tenths: Int) -> F64 { (F64(tenths) / 10.0).to_radians() }
+
 // A direction, clockwise from north.
 pub type Bearing { pub readonly tenths: Tenths }
 

@@ -13,6 +13,7 @@
 // Beside a near station the mean is lopsided. A far bearing that errs toward that station crosses
 // behind it and is refused, while one that errs the other way is kept. More bearings don't average
 // that out, so the ellipse is stretched to allow for it.
+import ./compass
 import ./ellipse { Ellipse }
 import ./plane { EastNorth, cross, dot }
 import ./screening { Crossing, Leg, Sighting }
@@ -20,7 +21,7 @@ import ./screening { Crossing, Leg, Sighting }
 const zero = EastNorth { east: 0.0, north: 0.0 }
 
 // The sine of a tenth of a degree, which is the least angle that two bearings can tell apart.
-const least_sine = 0.1.to_radians().sin()
+const least_sine = compass.to_radians(1).sin()
 
 // A station is near the animal if one that it crosses may be more than this many times as far away.
 const far_ratio = 6.0
@@ -65,7 +66,7 @@ pub fn from_crossings(crossings: [Crossing], bearing_error: BearingError) -> Est
   position = mean_point(crossings, weights)
 
   // A few bearings often agree by luck, so their scatter may widen the ellipse but never shrink it.
-  stated_error = (F64(bearing_error) / 10.0).to_radians()
+  stated_error = compass.to_radians(bearing_error)
   error = max(stated_error, scatter(lines, position))
   var shifts = sensitivities(crossings, weights, lines).map(sensitivity => sensitivity * error)
   pushed = pushes(crossings, weights, lines, position, stated_error)
@@ -90,7 +91,7 @@ fn rough_position(crossings: [Crossing]) -> RoughPosition {
   RoughPosition { center, spread: (squares / weights.sum()).sqrt() }
 }
 
-fn squareness(crossing: Crossing) -> F64 { (F64(crossing.angle) / 10.0).to_radians().sin().powi(2) }
+fn squareness(crossing: Crossing) -> F64 { compass.to_radians(crossing.angle).sin().powi(2) }
 
 fn remoteness(crossing: Crossing) -> F64 { crossing.first.range * crossing.second.range }
 

@@ -15,7 +15,7 @@ const least_range = 0.001
 
 // The offset of one meter along a bearing.
 pub fn EastNorth.toward(bearing: Bearing) -> EastNorth {
-  radians = (F64(bearing.tenths) / 10.0).to_radians()
+  radians = compass.to_radians(bearing.tenths)
   EastNorth { east: radians.sin(), north: radians.cos() }
 }
 
