@@ -6,7 +6,7 @@ import ./bearings {
 import ./src/agreement
 import ./src/checking { Check }
 import ./src/lemmas { is_bounced, is_subset, ordered_lists_match }
-import ./src/screening { Crossing, Kept, Miss, Refusal, Rules, is_kept, kept_sightings, screen }
+import ./src/screening { Crossing, Kept, LeftOut, Refusal, Rules, is_kept, kept_sightings, screen }
 
 // What the verdict promises of the fix that the caller gets, whatever the search did.
 spec fn is_rightly_checked(
@@ -60,7 +60,7 @@ spec fn leaves_out_one_or_two(fix: Fix, sightings: [Sighting], all: [Crossing]) 
 // If some whole spot explains the disagreement, it's just that spot's sightings that are blamed.
 spec fn overlooks_no_spot(fix: Fix, check: Check, kept: [Kept], all: [Crossing]) -> Bool {
   every center in kept {
-    if check.spot_is_way(center, kept, all) {
+    if check.can_blame_spot(center, kept, all) {
       every member in kept {
         is_bounced(fix.refusals, member.index) == check.is_in_spot(member.index, center, kept)
       }
@@ -137,7 +137,7 @@ proof fn verdict_is_true(fix: Fix, sightings: [Sighting], rules: Rules, settings
       bearing_error: settings.bearing_error,
     }
 
-    prove check.is_way(bounced, kept_sightings(sightings, rules), all)
+    prove check.can_blame(bounced, kept_sightings(sightings, rules), all)
 
     // So those are the only ones that don't fit it.
     prove every member in kept_sightings(sightings, rules) {
@@ -149,7 +149,7 @@ proof fn verdict_is_true(fix: Fix, sightings: [Sighting], rules: Rules, settings
       0 <= index < sightings.size and miss == agreement.miss(sightings[index], fix.position)
     }
 
-    way_has_one_or_two(fix.refusals, bounced)
+    one_or_two_are_refused(fix.refusals, bounced)
     prove leaves_out_one_or_two(fix, sightings, all)
   } else {
     // Nothing was left out, so it's the unchecked fix.
@@ -158,9 +158,9 @@ proof fn verdict_is_true(fix: Fix, sightings: [Sighting], rules: Rules, settings
   }
 }
 
-proof fn way_has_one_or_two(refusals: [Refusal], way: Map<Int, Miss>) {
-  require 1 <= way.size <= 2
-  require every i: Int { is_bounced(refusals, i) == way.has(i) }
+proof fn one_or_two_are_refused(refusals: [Refusal], bounced: LeftOut) {
+  require 1 <= bounced.size <= 2
+  require every i: Int { is_bounced(refusals, i) == bounced.has(i) }
 
   claim has_one_or_two_bounces(refusals)
 }

@@ -1,18 +1,14 @@
 // Facts about what screening returns, for the proofs in other modules.
-import ./screening { Crossing, Miss, Refusal, Rules, Sighting, is_in_order, is_kept, screen }
+import ./screening { Crossing, LeftOut, Refusal, Rules, Sighting, is_in_order, is_kept, screen }
 
-pub spec fn without(crossings: [Crossing], bounced: Map<Int, Miss>) -> [Crossing] {
+pub spec fn without(crossings: [Crossing], bounced: LeftOut) -> [Crossing] {
   crossings.filter(crossing => {
     not bounced.has(crossing.first.index) and not bounced.has(crossing.second.index)
   })
 }
 
 // The check tries a way by dropping crossings, and the fix is then screened afresh. The two agree.
-pub proof fn bounces_drop_their_crossings(
-  sightings: [Sighting],
-  rules: Rules,
-  bounced: Map<Int, Miss>,
-) {
+pub proof fn bounces_drop_their_crossings(sightings: [Sighting], rules: Rules, bounced: LeftOut) {
   require rules.bounced.is_empty()
 
   spec all = screen(sightings, rules).crossings
@@ -49,7 +45,7 @@ pub proof fn bounces_are_reported(sightings: [Sighting], rules: Rules) {
   }
 }
 
-proof fn dropping_keeps_order(crossings: [Crossing], bounced: Map<Int, Miss>) {
+proof fn dropping_keeps_order(crossings: [Crossing], bounced: LeftOut) {
   require is_in_order(crossings, [])
 
   claim is_in_order(without(crossings, bounced), [])

@@ -16,6 +16,10 @@ pub data Crossing { first: Leg, second: Leg, angle: CrossingAngle, point: EastNo
 // How far a bearing points from a position, in tenths of a degree.
 pub type Miss = Int where 0 <= it <= 1800
 
+// Some sightings that a check leaves out, or tries leaving out. The key is a sighting's index, and
+// the value is how far it points from the position that the rest give.
+pub type LeftOut = Map<Int, Miss>
+
 // Why a sighting or a pair was left out. Each Size is an index in the caller's list.
 pub type Refusal =
   | off_grid(Size)
@@ -58,8 +62,8 @@ pub data Rules {
   window: Duration,
   least_separation: Int,
   waiver: Waiver = :nothing,
-  // The sightings that a check has found to have bounced, by their indexes.
-  bounced: Map<Int, Miss> = Map(),
+  // The sightings that a check has found to have bounced.
+  bounced: LeftOut = LeftOut(),
 }
 
 pub data Screened { crossings: List<Crossing>, refusals: List<Refusal> }
@@ -176,10 +180,10 @@ fn Rules.refusal(self, index: Size, sighting: Sighting) -> Refusal? {
   none
 }
 
-type Verdict = used(Crossing) | refused(Refusal)
+type PairOutcome = used(Crossing) | refused(Refusal)
 
 // The angle is tested last, so that a pair is only called shallow if nothing else is wrong with it.
-fn judge_pair(sightings: [Sighting], i: Size, j: Size, rules: Rules) -> Verdict {
+fn judge_pair(sightings: [Sighting], i: Size, j: Size, rules: Rules) -> PairOutcome {
   first = sightings[i]
   second = sightings[j]
   separation = (second.station - first.station).length()
