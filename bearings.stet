@@ -1,13 +1,18 @@
 // Combines bearings on a radio collar, taken from several stations, into a fix.
+//
+// There are four calls. locate makes a fix, and Fix.follow_up makes another from it with more
+// bearings. Each has an opt-out, whose name ends in _unguarded. README.md has examples.
 
 pub module
+
+// The workings are parts of this module, since no other may build a fix.
+part src/claim_terms, src/equality, src/making
 
 import ./src/agreement
 import ./src/checking { Check, Finding }
 import ./src/compass
 import ./src/ellipse
 import ./src/estimate
-import ./src/lemmas
 import ./src/plane
 import ./src/screening { Rules }
 
@@ -73,36 +78,6 @@ pub type Fix {
         or @waiver is :shallow | :shallow_and_stale)
   }
 
-// A refused station may be NaN, so a fix that was compared part by part might not equal itself.
-Fix is Equal {
-  fn equals(self, other: Fix) -> Bool {
-    @position == other.position
-      and @ellipse == other.ellipse
-      and @crossings == other.crossings
-      and @refusals == other.refusals
-      and @waiver == other.waiver
-      and @verdict == other.verdict
-      and @time == other.time
-      and is_same_list(@sightings, other.sightings)
-      and @settings == other.settings
-  }
-}
-
-fn is_same_list(a: [Sighting], b: [Sighting]) -> Bool {
-  if a.size != b.size { return false }
-  for i, sighting in a {
-    is_same = is_same_coordinate(sighting.station.east, b[i].station.east)
-      and is_same_coordinate(sighting.station.north, b[i].station.north)
-      and sighting.bearing == b[i].bearing
-      and sighting.taken == b[i].taken
-    if not is_same { return false }
-  }
-
-  true
-}
-
-fn is_same_coordinate(a: F64, b: F64) -> Bool { a == b or (a.is_nan() and b.is_nan()) }
-
 // No two sightings made a crossing that could be used.
 pub data NoFix { refusals: List<Refusal> }
 
@@ -133,7 +108,7 @@ pub fn locate(sightings: [Sighting], at: Moment, settings: Settings) -> Fix fail
   spec rules = rules_for(at, settings, :nothing)
   claim fails == screening.screen(sightings, rules).crossings.is_empty()
   claim if fails NoFix { refusals } { refusals == screening.screen(sightings, rules).refusals }
-  claim if succeeds { follows(result, sightings, rules, settings) }
+  claim if succeeds { is_made_from(result, sightings, rules, settings) }
 
   make_fix(sightings, at, settings, :nothing)
 }
@@ -153,7 +128,7 @@ pub restricted fn locate_unguarded(
   spec rules = rules_for(at, settings, waiver)
   claim fails == screening.screen(sightings, rules).crossings.is_empty()
   claim if fails NoFix { refusals } { refusals == screening.screen(sightings, rules).refusals }
-  claim if succeeds { follows(result, sightings, rules, settings) }
+  claim if succeeds { is_made_from(result, sightings, rules, settings) }
 
   make_fix(sightings, at, settings, waiver)
 }
@@ -182,107 +157,4 @@ pub restricted fn Fix.follow_up_unguarded(self, more: [Sighting], at: Moment) ->
 
   // If this called locate_unguarded, an importer would have to grant the package that call.
   make_fix((copy @sightings) + more, at, @settings, @waiver)
-}
-
-fn make_fix(sightings: [Sighting], at: Moment, settings: Settings, waiver: Waiver) -> Fix {
-  claim if succeeds {
-    follows(result, sightings, rules_for(at, settings, waiver), settings)
-  }
-
-  rules = Rules { at, window: settings.window, least_separation: settings.least_separation, waiver }
-  bearing_error = settings.bearing_error
-  var answer = answer_for(sightings, rules, bearing_error), verdict = Verdict.unchecked
-  if settings.tolerance is some(tolerance) {
-    check = Check { tolerance, least_separation: settings.least_separation, bearing_error }
-    kept = screening.kept_sightings(sightings, rules)
-    finding = check.judge(kept, answer.crossings, answer.position)
-    if finding.verdict is :corrected {
-      // The rest are spread, so they do make a fix.
-      proof lemmas.bounces_drop_their_crossings(sightings, rules, finding.bounced)
-      answer = answer_for(sightings, Rules { ..rules, bounced: finding.bounced }, bearing_error)
-    }
-
-    verdict = finding.verdict
-  }
-
-  Answer { position, ellipse, crossings, refusals } = take answer
-  Fix { position, ellipse, crossings, refusals, waiver, verdict, time: at, sightings, settings }
-}
-
-// The part of a fix that a correction works out again. The caller's list isn't in it, so that a
-// long one is only copied once.
-data Answer {
-  position: EastNorth,
-  ellipse: Ellipse,
-  crossings: List<Crossing>,
-  refusals: List<Refusal>,
-}
-
-fn answer_for(sightings: [Sighting], rules: Rules, bearing_error: BearingError) -> Answer {
-  screened = screening.screen(sightings, rules)
-  if screened.crossings.is_empty() { fail NoFix { refusals: screened.refusals } }
-
-  found = estimate.from_crossings(screened.crossings, bearing_error)
-  Answer {
-    position: found.position,
-    ellipse: found.ellipse,
-    crossings: screened.crossings,
-    refusals: screened.refusals,
-  }
-}
-
-internal spec fn rules_for(at: Moment, settings: Settings, waiver: Waiver) -> Rules {
-  Rules { at, window: settings.window, least_separation: settings.least_separation, waiver }
-}
-
-spec fn keeps_stations_apart(fix: Fix, settings: Settings) -> Bool {
-  every crossing in fix.crossings {
-    baseline = crossing.second.sighting.station - crossing.first.sighting.station
-    baseline.length() >= F64(settings.least_separation)
-  }
-}
-
-// What the check finds in the fix that all the kept sightings give. A proof can only use the claims
-// of a call that's known to return, so this is none unless each of them does.
-internal spec fn finding_for(sightings: [Sighting], rules: Rules, settings: Settings) -> Finding? {
-  if not (screening.screen(sightings, rules) returns _) { return none }
-  tolerance = settings.tolerance else return Finding { verdict: :unchecked }
-
-  crossings = screening.screen(sightings, rules).crossings
-  bearing_error = settings.bearing_error
-  if crossings.is_empty() { return none }
-  if not (estimate.from_crossings(crossings, bearing_error) returns _) { return none }
-  if not (screening.kept_sightings(sightings, rules) returns _) { return none }
-
-  check = Check { tolerance, least_separation: settings.least_separation, bearing_error }
-  position = estimate.from_crossings(crossings, bearing_error).position
-  kept = screening.kept_sightings(sightings, rules)
-  if not (check.judge(kept, crossings, position) returns _) { return none }
-  check.judge(kept, crossings, position)
-}
-
-// The fix lists all that screening found once any bounces were left out, and its position and
-// ellipse come from its listed crossings alone. It keeps what it was made from.
-internal spec fn follows(
-  fix: Fix,
-  sightings: [Sighting],
-  rules: Rules,
-  settings: Settings,
-) -> Bool {
-  finding = finding_for(sightings, rules, settings) else return false
-  final_rules = Rules { ..rules, bounced: finding.bounced }
-  if not (screening.screen(sightings, final_rules) returns _) { return false }
-
-  screened = screening.screen(sightings, final_rules)
-  bearing_error = settings.bearing_error
-  identical(fix.crossings, screened.crossings)
-    and fix.refusals == screened.refusals
-    and fix.waiver == rules.waiver
-    and fix.verdict == finding.verdict
-    and fix.time == rules.at
-    and identical(fix.sightings, sightings)
-    and identical(fix.settings, settings)
-    and not fix.crossings.is_empty()
-    and identical(fix.position, estimate.from_crossings(fix.crossings, bearing_error).position)
-    and identical(fix.ellipse, estimate.from_crossings(fix.crossings, bearing_error).ellipse)
 }

@@ -1,7 +1,8 @@
 // Laws about what a check promises, about copies and about follow-ups. This isn't a pub module, so
 // importers don't see it.
 import ./bearings {
-  Fix, NoFix, Settings, Sighting, Waiver, finding_for, follows, locate, locate_unguarded, rules_for,
+  Fix, NoFix, Settings, Sighting, Waiver, finding_for, is_made_from, locate, locate_unguarded,
+  rules_for,
 }
 import ./src/agreement
 import ./src/checking { Check }
@@ -110,7 +111,7 @@ pub proof fn verdicts_are_true(
 
 proof fn verdict_is_true(fix: Fix, sightings: [Sighting], rules: Rules, settings: Settings) {
   require identical(rules, rules_for(rules.at, settings, rules.waiver)),
-    follows(fix, sightings, rules, settings)
+    is_made_from(fix, sightings, rules, settings)
 
   claim is_rightly_checked(fix, sightings, rules, settings)
 
