@@ -35,9 +35,12 @@ pub proof fn unguarded_follow_up_is_whole_fix(
   }
 }
 
-// Follows up with each sighting in turn, for its own time. If each step makes a fix, the last is
-// the one that all the sightings give at once.
-pub fn follow_up_in_steps(fix: Fix, more: [Sighting], times: [Moment]) -> Fix fails NoFix {
+// The last two laws are ordinary functions, since a lemma can't loop. They're only here for their
+// claims, and no importer can call them.
+
+// Follow up with each sighting in turn, for its own time. If each step makes a fix, the last is the
+// one that all the sightings give at once.
+pub fn steps_end_as_all_at_once(fix: Fix, more: [Sighting], times: [Moment]) -> Fix fails NoFix {
   require more.size == times.size, more.size > 0
 
   claim if succeeds {
@@ -59,7 +62,7 @@ pub fn follow_up_in_steps(fix: Fix, more: [Sighting], times: [Moment]) -> Fix fa
 }
 
 // The same holds for the opt-out, which carries the waiver from each step to the next.
-pub fn follow_up_unguarded_in_steps(fix: Fix, more: [Sighting], times: [Moment]) -> Fix
+pub fn unguarded_steps_end_as_all_at_once(fix: Fix, more: [Sighting], times: [Moment]) -> Fix
     fails NoFix {
   require more.size == times.size, more.size > 0
 

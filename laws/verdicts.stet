@@ -1,6 +1,7 @@
 // What each verdict promises of the fix that the caller gets.
 import /bearings {
-  Fix, Settings, Sighting, Waiver, finding_for, is_made_from, locate, locate_unguarded, rules_for,
+  Fix, Settings, Sighting, Waiver, check_for, finding_for, is_made_from, locate, locate_unguarded,
+  rules_for,
 }
 import /src/agreement
 import /src/checking { Check }
@@ -19,7 +20,7 @@ spec fn is_rightly_checked(
   tolerance = settings.tolerance else return fix.verdict is :unchecked and is_unchanged
 
   separation = settings.least_separation
-  check = Check { tolerance, least_separation: separation, bearing_error: settings.bearing_error }
+  check = check_for(settings, tolerance)
   is_spread = agreement.has_three_stations(fix.crossings, separation)
 
   // A kept sighting is refused as bounced just if it doesn't fit.
@@ -82,6 +83,7 @@ spec fn has_one_or_two_bounces(refusals: [Refusal]) -> Bool {
   not has_three and any i: Int { is_bounced(refusals, i) }
 }
 
+// This is the law, for both calls. The lemmas below it are its steps.
 pub proof fn verdicts_are_true(
   sightings: [Sighting],
   at: Moment,
@@ -98,16 +100,17 @@ pub proof fn verdicts_are_true(
 
   // Both follow from what each function claims of its fix.
   if locate(sightings, at, settings) returns guarded {
-    verdict_is_true(guarded, sightings, rules_for(at, settings, :nothing), settings)
+    finding_carries_over(guarded, sightings, rules_for(at, settings, :nothing), settings)
   }
 
   // The opt-out differs only in its waiver.
   if locate_unguarded(sightings, at, settings, waiver) returns unguarded {
-    verdict_is_true(unguarded, sightings, rules_for(at, settings, waiver), settings)
+    finding_carries_over(unguarded, sightings, rules_for(at, settings, waiver), settings)
   }
 }
 
-proof fn verdict_is_true(fix: Fix, sightings: [Sighting], rules: Rules, settings: Settings) {
+// What the check claims of its finding is also true of the fix that's made from that finding.
+proof fn finding_carries_over(fix: Fix, sightings: [Sighting], rules: Rules, settings: Settings) {
   require identical(rules, rules_for(rules.at, settings, rules.waiver)),
     is_made_from(fix, sightings, rules, settings)
 
@@ -130,12 +133,7 @@ proof fn verdict_is_true(fix: Fix, sightings: [Sighting], rules: Rules, settings
   lemmas.bounces_drop_their_crossings(sightings, rules, bounced)
   prove every i: Int { is_bounced(fix.refusals, i) == bounced.has(i) }
   if fix.verdict is :corrected and settings.tolerance is some(tolerance) {
-    check = Check {
-      tolerance,
-      least_separation: settings.least_separation,
-      bearing_error: settings.bearing_error,
-    }
-
+    check = check_for(settings, tolerance)
     prove check.can_blame(bounced, kept_sightings(sightings, rules), all)
 
     // So those are the only ones that don't fit it.

@@ -6,6 +6,14 @@ internal spec fn rules_for(at: Moment, settings: Settings, waiver: Waiver) -> Ru
   Rules { at, window: settings.window, least_separation: settings.least_separation, waiver }
 }
 
+internal spec fn check_for(settings: Settings, tolerance: Tolerance) -> Check {
+  Check {
+    tolerance,
+    least_separation: settings.least_separation,
+    bearing_error: settings.bearing_error,
+  }
+}
+
 spec fn keeps_stations_apart(fix: Fix, settings: Settings) -> Bool {
   every crossing in fix.crossings {
     baseline = crossing.second.sighting.station - crossing.first.sighting.station
@@ -25,7 +33,7 @@ internal spec fn finding_for(sightings: [Sighting], rules: Rules, settings: Sett
   if not (estimate.from_crossings(crossings, bearing_error) returns _) { return none }
   if not (screening.kept_sightings(sightings, rules) returns _) { return none }
 
-  check = Check { tolerance, least_separation: settings.least_separation, bearing_error }
+  check = check_for(settings, tolerance)
   position = estimate.from_crossings(crossings, bearing_error).position
   kept = screening.kept_sightings(sightings, rules)
   if not (check.judge(kept, crossings, position) returns _) { return none }
