@@ -1,4 +1,4 @@
-import ./src/samples { aimed, animal, logged, noon, turned }
+import ./tests/helpers { aimed, animal, is_at, logged, noon, pairs, turned }
 
 const settings = Settings { window: 10m, bearing_error: 20 }
 
@@ -160,14 +160,6 @@ test "two bearings from one spot give no fix, though the logged position wandere
   }
 }
 
-fn is_at(fix: Fix, east: F64, north: F64) -> Bool {
-  fix.position.east.is_near(east, 0.05) and fix.position.north.is_near(north, 0.05)
-}
-
-fn pairs(fix: Fix) -> List<(Int, Int)> {
-  fix.crossings.map(crossing => (Int(crossing.first.index), Int(crossing.second.index)))
-}
-
 test "the caller can state a smaller separation" {
   fix = locate(from_one_spot, noon, Settings { ..settings, least_separation: each(3, 0) })
   expect is_at(fix, 1.5, 8.5)
@@ -183,7 +175,7 @@ test "stations have to be 20 m apart, unless the caller says otherwise" {
 
 test "two bearings from one spot each still pair with a third" {
   fix = locate(from_one_spot + [logged(1000.0, 1000.0, 2700)], noon, settings)
-  expect pairs(fix) == [(0, 2), (1, 2)] and fix.refusals == [:too_close(0, 1)]
+  expect pairs(fix.crossings) == [(0, 2), (1, 2)] and fix.refusals == [:too_close(0, 1)]
   expect (fix.position - EastNorth { east: 1.5, north: 1000.0 }).length() < 5.0
 }
 
@@ -223,7 +215,7 @@ test "each repeat is refused, and names the first sighting that it repeats" {
     locate(thrice, noon, settings),
     locate_unguarded(thrice, noon, settings, each(Waiver.all)),
   ] {
-    expect is_at(fix, 500.0, 500.0) and pairs(fix) == [(0, 1)]
+    expect is_at(fix, 500.0, 500.0) and pairs(fix.crossings) == [(0, 1)]
     expect fix.ellipse.semi_major.is_near(60.4, 0.05) and fix.ellipse.semi_minor.is_near(60.4, 0.05)
     expect fix.refusals == [:repeat(2, 0), :repeat(3, 1), :repeat(4, 0), :repeat(5, 1)]
   }
@@ -231,7 +223,7 @@ test "each repeat is refused, and names the first sighting that it repeats" {
 
 test "the same bearing a second earlier is a reading of its own" {
   fix = locate(square + [logged(0.0, 0.0, 450, age: 1s)], noon, settings)
-  expect pairs(fix) == [(0, 1), (1, 2)] and fix.refusals == [:too_close(0, 2)]
+  expect pairs(fix.crossings) == [(0, 1), (1, 2)] and fix.refusals == [:too_close(0, 2)]
   expect fix.ellipse.semi_major.is_near(60.4, 0.05) and fix.ellipse.semi_minor.is_near(42.7, 0.05)
 }
 
@@ -241,7 +233,7 @@ test "a stale copy is called stale, and a repeat once that's waived" {
   expect locate(sightings, noon, settings) fails NoFix { refusals: [:stale(0), :stale(2)] }
 
   fix = locate_unguarded(sightings, noon, settings, :stale)
-  expect pairs(fix) == [(0, 1)] and fix.refusals == [:repeat(2, 0)]
+  expect pairs(fix.crossings) == [(0, 1)] and fix.refusals == [:repeat(2, 0)]
 }
 
 type Slip = Int where -100 <= it <= 100

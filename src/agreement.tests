@@ -1,5 +1,5 @@
 import ./compass { Bearing }
-import ./samples { aimed, animal, logged, noon, turned }
+import /tests/helpers { aimed, animal, logged, noon, turned }
 import ./screening { Rules, screen }
 
 test "a bearing fits up to the very edge of the tolerance, all round the compass" {

@@ -1,6 +1,6 @@
 import random
 import ./compass { Bearing }
-import ./samples { aimed, animal, is_inside, noon, noisy, turned }
+import /tests/helpers { aimed, animal, hits, is_inside, noisy, noon, radians_of, turned }
 import ./screening { Rules, Sighting, screen }
 
 // Unless a test says otherwise, the bearings are said to be good to 2 degrees.
@@ -13,8 +13,6 @@ fn estimate_of(
   from_crossings(crossings, bearing_error)
 }
 
-fn radians_of(tenths: Int) -> F64 { (F64(tenths) / 10.0).to_radians() }
-
 // 95% of a normal scatter in a plane is within this many standard deviations, by a chi-square
 // table.
 const table_deviations = 5.991464547.sqrt()
@@ -24,7 +22,7 @@ const table_deviations = 5.991464547.sqrt()
 fn least_squares(sightings: [Sighting]) -> EastNorth {
   var ee = 0.0, en = 0.0, nn = 0.0, e = 0.0, n = 0.0
   for sighting in sightings {
-    radians = (F64(sighting.bearing.tenths) / 10.0).to_radians()
+    radians = radians_of(sighting.bearing.tenths)
     station = sighting.station - animal
     a = radians.cos() / station.length()
     b = -radians.sin() / station.length()
@@ -213,16 +211,6 @@ test "a station that's logged far from the rest doesn't drag the fix away" (stra
   expect (found.position - animal).length() < 1.0
 }
 
-// How many of 2,000 ellipses hold the animal, when the bearings are as noisy as they're said to be.
-fn hits(stations: [Sighting], error: BearingError) -> Int {
-  var rng = random.new(1), total = 0
-  for _ in 0..2000 {
-    if holds_animal(estimate_of(noisy(stations, error, edit rng), error)) { total += 1 }
-  }
-
-  total
-}
-
 test "the ellipse holds the animal about 95 times in 100" {
   stations = each<List<Sighting>>(
     [aimed(0), aimed(900)],
@@ -232,7 +220,7 @@ test "the ellipse holds the animal about 95 times in 100" {
     [aimed(0), aimed(50), aimed(700, 3000.0), aimed(1500), aimed(2000, 600.0), aimed(2900)],
   )
 
-  expect 1860 <= hits(stations, 20) <= 1960
+  expect 1860 <= hits(stations, 20, out_of: 2000) <= 1960
 }
 
 // The ellipse is a linear approximation, so it falls a little short as the errors grow.
@@ -245,12 +233,12 @@ test "with a hand-held antenna's errors, it holds the animal at least 90 times i
   )
 
   error = each(50, 100)
-  expect 1800 <= hits(stations, error) <= 1960
+  expect 1800 <= hits(stations, error, out_of: 2000) <= 1960
 }
 
 test "thirty bearings from one side leave the animal in the ellipse about 90 times in 100" {
   arc = List.filled_by(30, i => aimed(i * 20))
-  expect hits(arc, 50) >= 1740
+  expect hits(arc, 50, out_of: 2000) >= 1740
 }
 
 // Some of these bearings cross each other a few meters out, and that can be most of the crossings.

@@ -1,14 +1,10 @@
-import ./samples { aimed, animal, logged, noon, turned }
+import /tests/helpers { aimed, animal, logged, noon, pairs, turned }
 
 const rules = Rules { at: noon, window: 10m, least_separation: 20 }
 
-fn pairs(screened: Screened) -> List<(Int, Int)> {
-  screened.crossings.map(crossing => (Int(crossing.first.index), Int(crossing.second.index)))
-}
-
 test "a crossing says which pair crossed, where, and at what angle" {
   screened = screen([aimed(3500, 400.0), aimed(500, 900.0)], rules)
-  expect pairs(screened) == [(0, 1)] and screened.refusals.is_empty()
+  expect pairs(screened.crossings) == [(0, 1)] and screened.refusals.is_empty()
 
   crossing = screened.crossings[0]
   expect crossing.angle == 600 and (crossing.point - animal).length() < 1e-6
@@ -18,7 +14,7 @@ test "a crossing says which pair crossed, where, and at what angle" {
 test "15 degrees is accepted and 14.9 is refused, all round the compass" {
   for start in 0..3600 {
     for apart in [150, 1650, -150, -1650] {
-      expect pairs(screen([aimed(start), aimed(start + apart)], rules)) == [(0, 1)]
+      expect pairs(screen([aimed(start), aimed(start + apart)], rules).crossings) == [(0, 1)]
     }
 
     for apart in [149, 1651, -149, -1651] {
@@ -37,7 +33,7 @@ test "a bearing is fresh from the time of the fix back to the very edge of the w
   ]
 
   screened = screen(sightings, rules)
-  expect pairs(screened) == [(1, 3)] and screened.refusals == [:stale(0), :after_fix(2)]
+  expect pairs(screened.crossings) == [(1, 3)] and screened.refusals == [:stale(0), :after_fix(2)]
 }
 
 test "times at the ends of the calendar are refused" {
@@ -48,7 +44,7 @@ test "times at the ends of the calendar are refused" {
 test "a station with no position is refused" {
   lost = Sighting { ..aimed(450), station: EastNorth { east: F64.nan(), north: 0.0 } }
   screened = screen([aimed(0), lost, aimed(900)], rules)
-  expect pairs(screened) == [(0, 2)] and screened.refusals == [:off_grid(1)]
+  expect pairs(screened.crossings) == [(0, 2)] and screened.refusals == [:off_grid(1)]
 }
 
 test "a pair that doesn't meet says why" {
@@ -103,7 +99,7 @@ test "off the grid, after the fix and stale are reported ahead of a repeat" {
 test "a sighting that bounced is refused in place of its pairs, and its copies are still repeats" {
   sightings = [aimed(0), aimed(100), aimed(900), aimed(1800), aimed(900), aimed(2750)]
   screened = screen(sightings, Rules { ..rules, bounced: Map.of_pairs([(2, Miss(400))]) })
-  expect pairs(screened) == [(0, 5), (1, 5), (3, 5)]
+  expect pairs(screened.crossings) == [(0, 5), (1, 5), (3, 5)]
   expect screened.refusals
     == [:shallow(0, 1), :parallel(0, 3), :shallow(1, 3), :bounced(2, 400), :repeat(4, 2)]
 }
@@ -159,7 +155,7 @@ test "it agrees with a plain model of the rules" (
   }
 
   screened = screen(sightings, Rules { ..rules, least_separation, waiver })
-  expect pairs(screened) == used and screened.refusals == refused
+  expect pairs(screened.crossings) == used and screened.refusals == refused
 }
 
 test "each refusal names its sightings" {

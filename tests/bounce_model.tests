@@ -2,7 +2,7 @@
 // shares none of the check's code.
 import bearings { EastNorth, Fix, Refusal, Settings, Sighting, Verdict, Waiver, locate_unguarded }
 import random
-import /src/samples { aimed, noon, turned }
+import ./helpers { aimed, noon, turned }
 
 data Scene {
   sightings: List<Sighting>,

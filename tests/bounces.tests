@@ -1,7 +1,8 @@
 // The check for bounced bearings, on cases that were worked out beforehand.
 import bearings { Fix, NoFix, Settings, Sighting, locate, locate_unguarded }
-import /src/samples { logged, noon }
-import ./cases { a, b, beside_a, c, checked, d, e, has_axes, is_at, unchecked, x }
+import ./helpers {
+  a, b, beside_a, c, checked, d, e, has_axes, is_at, logged, noon, pairs, unchecked, x,
+}
 
 fn is_as_unchecked(fix: Fix, sightings: [Sighting], least_separation: Size = 20) -> Bool {
   plain = locate(sightings, noon, Settings { ..unchecked, least_separation })
@@ -75,10 +76,6 @@ test "a check makes no fix where there was none" {
   expect locate([b, x, x], noon, checked) fails NoFix { refusals: [:behind(0, 1), :repeat(2, 1)] }
 }
 
-fn pairs(fix: Fix) -> List<(Int, Int)> {
-  fix.crossings.map(crossing => (Int(crossing.first.index), Int(crossing.second.index)))
-}
-
 fn is_corrected_to_abc(fix: Fix) -> Bool {
   good = locate([a, b, c], noon, unchecked)
   fix.verdict == :corrected and fix.position == good.position and fix.ellipse == good.ellipse
@@ -86,13 +83,13 @@ fn is_corrected_to_abc(fix: Fix) -> Bool {
 
 test "one bounce among four bearings is left out" {
   fix = locate([a, b, c, x], noon, checked)
-  expect is_corrected_to_abc(fix) and pairs(fix) == [(0, 1), (0, 2), (1, 2)]
+  expect is_corrected_to_abc(fix) and pairs(fix.crossings) == [(0, 1), (0, 2), (1, 2)]
   expect fix.refusals == [:bounced(3, 400)]
 }
 
 test "the copies of a bounce are still its repeats, and indexes are the caller's" {
   fix = locate([x, a, x, b, c, x], noon, checked)
-  expect is_corrected_to_abc(fix) and pairs(fix) == [(1, 3), (1, 4), (3, 4)]
+  expect is_corrected_to_abc(fix) and pairs(fix.crossings) == [(1, 3), (1, 4), (3, 4)]
   expect fix.refusals == [:bounced(0, 400), :repeat(2, 0), :repeat(5, 0)]
 }
 
@@ -198,7 +195,7 @@ test "of three stations in a row, only the middle one's spot has all three" {
 
 test "a sighting that's in no crossing is still in its spot" {
   fix = locate([a, d, b, c, e, e_again, logged(-1000.0, 0.0, 2700)], noon, checked)
-  expect pairs(fix).all(((_, second)) => second != 6)
+  expect pairs(fix.crossings).all(((_, second)) => second != 6)
   expect fix.verdict == :disputed([4, 5, 6]) and is_at(fix, -55.1, 341.0)
 }
 
@@ -219,7 +216,7 @@ test "it's no way if the rest aren't spread" {
 
 test "a stale bearing that the opt-out lets in helps to find a bounce" {
   fix = locate_unguarded([a, b, Sighting { ..c, taken: noon - 11m }, x], noon, checked, :stale)
-  expect is_corrected_to_abc(fix) and pairs(fix) == [(0, 1), (0, 2), (1, 2)]
+  expect is_corrected_to_abc(fix) and pairs(fix.crossings) == [(0, 1), (0, 2), (1, 2)]
   expect fix.refusals == [:bounced(3, 400)] and fix.waiver == :stale
 }
 

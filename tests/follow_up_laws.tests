@@ -3,7 +3,7 @@ import bearings {
   Bearing, Fix, NoFix, Refusal, Settings, Sighting, Waiver, locate, locate_unguarded,
 }
 import random
-import /src/samples { aimed, logged, noon, turned }
+import ./helpers { aimed, logged, noon, turned }
 
 // A fix's first sightings and time, and then each sighting that's radioed in, with its fix's time.
 data Outing {

@@ -1,7 +1,6 @@
 // Follow-ups, on cases that were worked out beforehand.
 import bearings { Fix, NoFix, Settings, Sighting, Waiver, locate, locate_unguarded }
-import /src/samples { logged, noon }
-import ./cases { a, b, beside_a, c, checked, d, e, has_axes, is_at, unchecked, x }
+import ./helpers { a, b, beside_a, c, checked, d, e, has_axes, is_at, logged, noon, unchecked, x }
 
 // The same sighting, taken this long after noon.
 fn taken(sighting: Sighting, after: Duration) -> Sighting {

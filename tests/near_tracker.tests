@@ -1,8 +1,7 @@
 // A far tower takes many bearings, while a tracker stands near the animal and takes one.
-import bearings { BearingError, Fix, Settings, Sighting, locate, locate_unguarded }
+import bearings { Fix, Settings, Sighting, locate, locate_unguarded }
 import random
-import /src/samples { aimed, animal, is_inside, logged, noisy, noon }
-import ./cases { has_axes, is_at }
+import ./helpers { aimed, has_axes, hits, is_at, is_inside, logged, noon, radians_of }
 
 // The animal is at the origin. A tower that's 2 km south of it reads these tenths, a second apart.
 fn tower_fix(tenths: [Int], trackers: [Sighting]) -> Fix {
@@ -60,23 +59,11 @@ fn readings(tenths: Int, range: F64, count: Size) -> List<Sighting> {
   List.filled_by(count, i => aimed(tenths, range, i * 1s))
 }
 
-// How many of 1,000 fixes hold the animal, when the bearings are as noisy as they're said to be.
-fn hits(sightings: [Sighting], bearing_error: BearingError) -> Int {
-  settings = Settings { window: 10m, bearing_error }
-  var rng = random.new(1), fixes = 0, total = 0
-  while fixes < 1000 {
-    fix = locate(noisy(sightings, bearing_error, edit rng), noon, settings) catch _ { continue }
-    fixes += 1
-    if is_inside(animal - fix.position, fix.ellipse) { total += 1 }
-  }
-
-  total
-}
-
 test "the ellipse holds the animal 90 times in 100, from 10 tower bearings or from 60" {
   count = each(10, 30, 60)
   (far, near, error) = each((2000.0, 100.0, 50), (2000.0, 50.0, 50), (3000.0, 100.0, 20))
-  expect hits(readings(0, far, count) + [aimed(2700, near)], error) >= 900
+  sightings = readings(0, far, count) + [aimed(2700, near)]
+  expect hits(sightings, error, out_of: 1000, redraws_no_fix: true) >= 900
 }
 
 // The tracker stands 5 to 300 m out, on either side, where its line and the tower's are 45 to 135
@@ -97,7 +84,9 @@ fn outing(edit rng: random.Rng) -> List<Sighting> {
 
 test "it does so wherever they stand, and whatever the error" {
   var rng = random.new(each(0..60))
-  expect hits(outing(edit rng), [10, 20, 50, 100][rng.below(4)]) >= 900
+  sightings = outing(edit rng)
+  error = [10, 20, 50, 100][rng.below(4)]
+  expect hits(sightings, error, out_of: 1000, redraws_no_fix: true) >= 900
 }
 
 // An ellipse could hold the animal just by being huge.
@@ -136,7 +125,7 @@ test "with every station well away, it shrinks with each bearing as in a textboo
   sightings = readings(0, 1900.0, count) + [aimed(900, range)]
   found = locate(sightings, noon, Settings { window: 10m, bearing_error }).ellipse
 
-  spread = 2.44775 * (F64(bearing_error) / 10.0).to_radians()
+  spread = 2.44775 * radians_of(bearing_error)
   (along, across) = (spread * 1900.0 / F64(count).sqrt(), spread * range)
   expect found.semi_major.is_near(max(along, across), 0.01)
   expect found.semi_minor.is_near(min(along, across), 0.01)

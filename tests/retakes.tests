@@ -1,8 +1,7 @@
 // What a tracker relies on when a fix is disputed, said without the rule for ways.
 import bearings { EastNorth, Sighting, locate }
 import random
-import /src/samples { aimed, noon, turned }
-import ./cases { checked }
+import ./helpers { aimed, checked, noon, turned }
 
 // Four stations all round the animal. The first bounced by 20 to 90 degrees, and the rest are true.
 fn outing(edit rng: random.Rng) -> List<Sighting> {
