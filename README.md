@@ -203,7 +203,7 @@ These are proved about follow-ups:
 - That working out the position and the ellipse never panics, and gives finite numbers, and that a check never panics.
 - Whether a sighting fits, and how far it misses. That's tried all round the compass, on both sides of each limit.
 - That no spread group is overlooked, nor any way but a whole spot, that a corrected fix had only one way, and who the suspects are. They're compared with a slow model over 2,000 scenes, and again with bearings retaken.
-- That reading a bounced suspect again from its spot gets no good bearing blamed. That's tried on the disputes among 2,000 outings with four stations.
+- That reading a bounced suspect again from its spot gets no good bearing blamed. That's tried on the disputes among 2,000 layouts of four stations.
 - That a corrected fix's position and ellipse are, to the last bit, those of the list without the bounced sightings and their copies. The proofs leave out that the shorter list's different indexes change nothing.
 - Comparing fixes with `==`.
 - The table of how often the check is right, which test/check_rates.stet makes, and its speed, which test/check_time.stet measures.

@@ -12,7 +12,7 @@ test "a bearing fits up to the very edge of the tolerance, all round the compass
   }
 }
 
-test "the angle isn't rounded before it's judged" {
+test "a bearing's angle isn't rounded before its fit is judged" {
   // From 1 km south, these are 60.3 and 59.7 tenths east of north.
   expect not fits(aimed(0), animal + EastNorth { east: 105.63, north: 0.0 }, 60, 20)
   expect fits(aimed(0), animal + EastNorth { east: 104.57, north: 0.0 }, 60, 20)
@@ -53,11 +53,11 @@ test "three stations are spread if each is the least separation from the others"
   expect not makes_spread([south, east, logged(19.99, -1000.0, 0)], 20)
 }
 
-test "one station doesn't count twice, even with no least separation" {
+test "one station doesn't count twice toward being spread, even with no least separation" {
   expect not makes_spread([south, east, logged(each(0.0, -0.0), -1000.0, 10)], 0)
 }
 
-test "a station that's in no crossing doesn't count" {
+test "a station that's in no crossing doesn't make a group spread" {
   expect not makes_spread([south, east, logged(-1000.0, -1000.0, 2250)], 20)
 }
 
@@ -68,7 +68,9 @@ test "a station between two others doesn't hide that they're apart" {
 // With so few places, ties and shared stations are common.
 type Place = Int where 0 <= it <= 6
 
-test "it agrees with trying every three stations" (taken: List<(Place, Place, Bearing)>) {
+test "the test for being spread agrees with trying every three stations" (
+  taken: List<(Place, Place, Bearing)>,
+) {
   least = each(0, 2, 5)
   sightings = taken.map(((x, y, bearing)) => logged(F64(x), F64(y), bearing.tenths))
   crossings = crossings_of(sightings, least)

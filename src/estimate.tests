@@ -224,7 +224,7 @@ test "the ellipse holds the animal about 95 times in 100" {
 }
 
 // The ellipse is a linear approximation, so it falls a little short as the errors grow.
-test "with a hand-held antenna's errors, it holds the animal at least 90 times in 100" {
+test "with a hand-held antenna's errors, the ellipse holds the animal at least 90 times in 100" {
   stations = each<List<Sighting>>(
     [aimed(0), aimed(900)],
     [aimed(0, 400.0), aimed(1100, 2500.0), aimed(2300)],

@@ -108,7 +108,7 @@ type Minutes = Int where -2 <= it <= 13
 data Plan { bearing: Bearing, age: Minutes, is_backward: Bool }
 
 // The model goes by how each sighting was laid out, and works out no geometry.
-test "it agrees with a plain model of the rules" (
+test "screening agrees with a plain model of the rules" (
   drawn: List<Plan>,
   copies: List<(Size, Size)>,
   waiver: Waiver,

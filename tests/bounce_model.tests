@@ -167,7 +167,7 @@ fn expect_as_modeled(scene: Scene) -> Text {
 
 test "the check agrees with the model" (seed: Int) { _ = expect_as_modeled(Scene(seed)) }
 
-test "it does so over 2,000 scenes, which have every kind of answer" {
+test "the check agrees with the model over 2,000 scenes, which have every kind of answer" {
   var kinds = Map<Text, Int>()
   for seed in 0..2000 { kinds.increment(expect_as_modeled(Scene(seed))) }
   expect kinds.size == 7 and kinds.all((_, count) => count >= 20)
@@ -187,7 +187,7 @@ fn Scene.with_retakes(self, seed: Int) -> Scene {
   Scene { ..self, sightings }
 }
 
-test "it does so when a bearing is taken again" {
+test "the check agrees with the model when a bearing is taken again" {
   var kinds = Map<Text, Int>()
   for seed in 0..2000 {
     kinds.increment(expect_as_modeled(Scene(seed).with_retakes(-seed)))

@@ -157,7 +157,7 @@ test "stations are one spot only if they're closer than the least separation" {
   expect two_spots.refusals.any(refusal => refusal is :bounced(2, _))
 }
 
-test "reading the good suspect again doesn't settle a dispute either" {
+test "reading the good suspect again doesn't settle a dispute" {
   fix = locate([a, d, b, e, Sighting { ..b, taken: noon - 1m }], noon, checked)
   expect fix.verdict == :disputed([2, 3, 4]) and is_at(fix, 0.0, 174.5)
 }
@@ -205,7 +205,7 @@ test "a bearing that's 60.4 off doesn't fit a tolerance of 60, though its miss i
   expect fix.verdict == :corrected and is_at(fix, 0.0, 0.0) and fix.refusals == [:bounced(3, 60)]
 }
 
-test "it's no way if the rest aren't spread" {
+test "leaving a sighting out isn't a way if the rest aren't spread" {
   sightings = [a, b, beside_a, x]
   fix = locate(sightings, noon, checked)
   expect fix.verdict == :disputed([]) and is_at(fix, 2.5, -429.4)
@@ -233,7 +233,7 @@ test "a way is looked for among 40 kept sightings, however many others there are
   expect fix.refusals.filter(refusal => refusal is :bounced(_, _)) == [:bounced(3, 400)]
 }
 
-test "no way is looked for among 41, but they can still be confirmed" {
+test "no way is looked for among 41 kept sightings, but they can still be confirmed" {
   fix = locate(long_log(37), noon, checked)
   expect fix.verdict == :disputed([]) and is_at(fix, 7.1, -24.5)
   expect is_as_unchecked(fix, long_log(37))

@@ -6,7 +6,7 @@ import random
 import ./helpers { aimed, logged, noon, turned }
 
 // A fix's first sightings and time, and then each sighting that's radioed in, with its fix's time.
-data Outing {
+data RadioLog {
   settings: Settings,
   first: List<Sighting>,
   start: Moment,
@@ -14,26 +14,26 @@ data Outing {
 }
 
 // Among the sightings are bounces, copies and stations that are off the grid.
-fn Outing.new(seed: Int) -> Outing {
-  var rng = random.new(seed), log = List<Sighting>()
+fn RadioLog.new(seed: Int) -> RadioLog {
+  var rng = random.new(seed), heard = List<Sighting>()
   for _ in 0..rng.between(4, 10) {
     error = if rng.chance(0.2) { rng.below(3600) } else { rng.between(-20, 20) }
     range = F64(rng.between(10, 3000))
-    log.push(turned(aimed(rng.below(3600), range, rng.between(0, 8) * 1m), error))
-    if rng.chance(0.1) { log.push(log[rng.below(log.size)]) }
-    if rng.chance(0.05) { log.push(logged(F64.nan(), 0.0, 0)) }
+    heard.push(turned(aimed(rng.below(3600), range, rng.between(0, 8) * 1m), error))
+    if rng.chance(0.1) { heard.push(heard[rng.below(heard.size)]) }
+    if rng.chance(0.05) { heard.push(logged(F64.nan(), 0.0, 0)) }
   }
 
-  Outing {
+  RadioLog {
     settings: Settings {
       window: rng.between(5, 15) * 1m,
       bearing_error: rng.between(1, 50),
       least_separation: [0, 20, 500][rng.below(3)],
       tolerance: if rng.chance(0.2) { none } else { rng.between(20, 200) },
     },
-    first: log[..3],
+    first: heard[..3],
     start: noon + rng.between(-2, 4) * 1m,
-    steps: log[3..].map(sighting => (sighting, noon + rng.between(-3, 8) * 1m)),
+    steps: heard[3..].map(sighting => (sighting, noon + rng.between(-3, 8) * 1m)),
   }
 }
 
@@ -44,8 +44,8 @@ fn outcome(make: fn() -> Fix fails NoFix) -> Outcome {
 }
 
 // Returns the kind of answer that the follow-up had.
-fn expect_as_whole_list(outing: Outing, waiver: Waiver) -> Text {
-  Outing { settings, first, start, steps } = outing
+fn expect_as_whole_list(log: RadioLog, waiver: Waiver) -> Text {
+  RadioLog { settings, first, start, steps } = log
   fix = locate_unguarded(first, start, settings, waiver) catch _ { return "no first fix" }
   more = steps.map(step => step.0)
   at = steps[steps.size - 1].1
@@ -61,23 +61,23 @@ fn expect_as_whole_list(outing: Outing, waiver: Waiver) -> Text {
 }
 
 test "a follow-up is the fix that the whole list gives" (seed: Int, waiver: Waiver) {
-  _ = expect_as_whole_list(Outing(seed), waiver)
+  _ = expect_as_whole_list(RadioLog(seed), waiver)
 }
 
-test "it's so over 2,000 outings, which have every kind of answer" {
+test "a follow-up is the whole list's fix over 2,000 logs, which have every kind of answer" {
   var kinds = Map<Text, Int>()
   for seed in 0..2000 {
-    kinds.increment(expect_as_whole_list(Outing(seed), Waiver.all[seed % 4]))
+    kinds.increment(expect_as_whole_list(RadioLog(seed), Waiver.all[seed % 4]))
   }
 
   expect kinds.size == 7 and kinds.all((_, count) => count >= 20)
 }
 
-test "one sighting at a time ends as all at once does" (seed: Int, waiver: Waiver) {
-  outing = Outing(seed)
-  first = locate_unguarded(outing.first, outing.start, outing.settings, waiver) catch _ { return }
+test "following up one sighting at a time ends as all at once does" (seed: Int, waiver: Waiver) {
+  log = RadioLog(seed)
+  first = locate_unguarded(log.first, log.start, log.settings, waiver) catch _ { return }
   var guarded = first, unguarded = first, more = List<Sighting>()
-  for (sighting, at) in outing.steps {
+  for (sighting, at) in log.steps {
     more.push(sighting)
     unguarded = unguarded.follow_up_unguarded([sighting], at) catch _ { return }
     expect unguarded == first.follow_up_unguarded(more, at)

@@ -32,7 +32,7 @@ test "a suspect that comes out true the next time settles a dispute" {
   expect fix.refusals == [:parallel(0, 1), :parallel(2, 4), :bounced(3, 300)]
 }
 
-test "the time alone can change, either way" {
+test "a follow-up can change the time alone, either way" {
   first = locate([a, b, taken(c, 1m)], noon, checked)
   expect first.verdict == :unconfirmed and first.refusals == [:after_fix(2)]
 
@@ -136,7 +136,7 @@ test "the opt-out's follow-up keeps the waiver, for old sightings and new" {
   expect stale.waiver == :stale and stale.refusals == [:shallow(0, 2)]
 }
 
-test "it waives nothing for a fix that had no waiver, or has lost it" {
+test "the opt-out's follow-up waives nothing for a fix that had no waiver, or has lost it" {
   rough = locate_unguarded([a, b], noon, checked, each(Waiver.all))
   for first in [locate([a, b], noon, checked), rough.follow_up([], noon)] {
     fix = first.follow_up_unguarded([near_a, taken(c, -11m)], noon)

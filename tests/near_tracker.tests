@@ -22,7 +22,7 @@ test "the ellipse holds the animal, though some of the tower's bearings pass beh
   expect is_at(fix, -122.3, 0.0) and has_axes(fix, 165.7, 41.0)
 }
 
-test "a tracker that's well away doesn't widen it" {
+test "a tracker that's well away doesn't widen the ellipse" {
   fix = worked_fix(1000.0)
   expect is_at(fix, 0.0, 0.0)
   expect fix.ellipse.semi_major.is_near(209.0, 0.5) and fix.ellipse.semi_minor.is_near(79.0, 0.5)
@@ -68,7 +68,7 @@ test "the ellipse holds the animal 90 times in 100, from 10 tower bearings or fr
 
 // The tracker stands 5 to 300 m out, on either side, where its line and the tower's are 45 to 135
 // degrees apart. Sometimes it takes a few bearings, and sometimes there's a second tower.
-fn outing(edit rng: random.Rng) -> List<Sighting> {
+fn tower_and_tracker(edit rng: random.Rng) -> List<Sighting> {
   toward = rng.below(3600)
   across = toward + rng.between(450, 1350) * if rng.chance(0.5) { 1 } else { -1 }
   count = [10, 20, 40, 60][rng.below(4)]
@@ -82,15 +82,15 @@ fn outing(edit rng: random.Rng) -> List<Sighting> {
   sightings
 }
 
-test "it does so wherever they stand, and whatever the error" {
+test "the ellipse holds the animal 90 times in 100, over drawn layouts and errors" {
   var rng = random.new(each(0..60))
-  sightings = outing(edit rng)
+  sightings = tower_and_tracker(edit rng)
   error = [10, 20, 50, 100][rng.below(4)]
   expect hits(sightings, error, out_of: 1000, redraws_no_fix: true) >= 900
 }
 
 // An ellipse could hold the animal just by being huge.
-test "more true bearings from the tower never make it longer than one does" {
+test "more true bearings from the tower never make the ellipse longer than one does" {
   settings = Settings { window: 10m, bearing_error: each(10, 50, 100) }
   tracker = aimed(each(450, 900, 1350, 2700), each(5.0, 50.0, 300.0))
   one = locate([aimed(0, 2000.0), tracker], noon, settings).ellipse
@@ -116,7 +116,7 @@ test "the stretch is finite in the most extreme geometry, and the same in any or
 }
 
 // Each axis is a station's range times the error, times 2.4477, over the root of its count.
-test "with every station well away, it shrinks with each bearing as in a textbook" {
+test "with every station well away, the ellipse shrinks with each bearing as in a textbook" {
   count = each(1, 10, 60, 200)
   bearing_error = each(20, 50, 100)
 

@@ -4,7 +4,7 @@ import random
 import ./helpers { aimed, checked, noon, turned }
 
 // Four stations all round the animal. The first bounced by 20 to 90 degrees, and the rest are true.
-fn outing(edit rng: random.Rng) -> List<Sighting> {
+fn four_with_one_bounce(edit rng: random.Rng) -> List<Sighting> {
   var sightings =
     List.filled_by(4, i => { aimed(i * 900 + rng.below(900), F64(rng.between(500, 1500))) })
 
@@ -25,7 +25,7 @@ fn retaken(sighting: Sighting, age: Duration, edit rng: random.Rng) -> Sighting 
 test "however often a bounced suspect is read again, no good bearing is blamed" {
   var rng = random.new(1), disputes = 0
   for _ in 0..2000 {
-    var fix = locate(outing(edit rng), noon, checked) catch _ { continue }
+    var fix = locate(four_with_one_bounce(edit rng), noon, checked) catch _ { continue }
     if not (fix.verdict is :disputed(suspects) and suspects.has(0)) { continue }
 
     disputes += 1
