@@ -207,7 +207,7 @@ These are proved about follow-ups:
 - That a corrected fix's position and ellipse are, to the last bit, those of the list without the bounced sightings and their copies. The proofs leave out that the shorter list's different indexes change nothing.
 - Comparing fixes with `==`.
 - The table of how often the check is right, which test/check_rates.stet makes, and its speed, which test/check_time.stet measures.
-- How the package looks to a program that imports it. test/importer.sh adds it to a new project, runs the examples above, gives the follow-up example late reports, and tries `Window.of`, `Separation.of`, `BearingError.of`, `Tolerance.of` and both ways to limit each opt-out. It also checks that the program can't alter a fix or import the private modules.
+- How the package looks to a program that imports it. The shell scripts in test/ add it to a new project, run the examples above, give the follow-up example late reports, and try `Window.of`, `Separation.of`, `BearingError.of`, `Tolerance.of` and both ways to limit each opt-out. They also check that the program can't alter a fix or import the private modules.
 
 ## What's checked at run time
 A negative window or `least_separation`, a `bearing_error` under 1, or a `tolerance` outside 1 to 900, is the caller's bug and panics. `Window.of`, `Separation.of`, `BearingError.of` and `Tolerance.of` return none for one instead.
