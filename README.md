@@ -88,7 +88,7 @@ The check looks at the *kept* sightings, which are those that aren't off the gri
 
 A corrected fix refuses each sighting that it leaves out as `:bounced(i, miss)`, where `miss` is how far it points from the position, from 0 to 1800 tenths. Its pairs aren't listed, and its copies are still refused as repeats of it. Under any other verdict the fix is the one that you'd get unchecked, so **a disputed fix still has any bounce in it**. A check never makes or loses a fix.
 
-**To settle a dispute, take a bearing from a new place.** Whatever turned a suspect's bearing is likely to turn it again, and more readings from one spot don't show which spot is wrong.
+**To settle a dispute, take a bearing from a new place.** Whatever turned a suspect's bearing is likely to turn it again, and more readings from one spot don't show which spot is wrong. The new place should be well away, since a bounce that's read again from just outside its spot can still get a good bearing blamed.
 
 ### How often it's right
 Each row is 10,000 simulated fixes with 3° errors and a tolerance of 9°. The stations stood all round the animal, 500 to 1,500 m from it, and a bounce turned one bearing by 20° to 90°, unless the row says otherwise. The first four columns of numbers are percentages, and the last two are the median miss.
@@ -110,9 +110,11 @@ Each row is 10,000 simulated fixes with 3° errors and a tolerance of 9°. The s
 
 - **Three bearings can't say which one bounced.** At best the fix is disputed, with no suspects. Take four, or better five.
 - **A station that's close to the animal is hard to judge.** A small shift in the position is a large angle from there, so its good bearing is blamed more often. It also draws the position onto its own line, so its bounce is usually missed. Within `least_separation` of the position, it fits wherever it points.
+- **Many far bearings can outvote near ones.** With two stations at 50 m, ten at 3 km and 5° errors, a good bearing is blamed half the time.
 - **A small bounce often passes,** so even a confirmed fix may have one.
 - **A large bounce can be confirmed too,** as when the other two stations are in line with the animal. They then agree with a bearing that crosses their line anywhere, so a bounce of 40° has been confirmed 913 m from the animal. Don't rely on a fix from three stations if two of their bearings are nearly the same or opposite. Take another from a new place, well off that line. That shows the disagreement, and one more can show which bearing bounced.
 - **The more bearings there are, the likelier that a good one is past the tolerance** by chance, and is blamed. Leaving it out then costs little.
+- **Past 40 kept sightings, good data is often disputed,** about one time in four from 100, and more bearings don't help.
 
 ## Following up a fix
 A fix keeps its `time`, its settings and its `sightings`, which are the whole list that it was given, with the refused ones too. So when the crew radios in another bearing, the fix is all that you need.
@@ -151,11 +153,14 @@ fn main() {
 ## How far to trust a fix
 The position is a weighted mean of the accepted crossings, favoring square crossings and near stations. The ellipse comes from your `bearing_error`, and grows if three or more bearings disagree by more than that. Every sighting that isn't a repeat counts as independent of the others, and all have the same error.
 
-If a far tower takes many bearings while a tracker stands near the animal, those that err toward the tracker cross behind it, and are refused. The rest put the position too far from the tracker, however many there are, so the ellipse is stretched along the tracker's line to allow for that. With a tower at 2 or 3 km, a tracker at 50 or 100 m and 2° or 5° errors, it held the animal 93 to 99 times in 100, from 10 to 60 bearings.
+If a far tower takes many bearings while a tracker stands near the animal, those that err toward the tracker cross behind it, and are refused. The rest put the position too far from the tracker, however many there are, so the ellipse is stretched along the tracker's line to allow for that. With a tower at 2 or 3 km, a tracker at 50 or 100 m and 2° or 5° errors, it held the animal 93 to 99 times in 100, from 10 to 60 bearings. The stretch begins with the tower's fifth bearing, which can therefore lengthen the ellipse. With a tracker at 50 m, a tower at 2 km and 5° errors, it takes the semi-major axis from 214 m to 307 m.
 
 An ellipse is sometimes stretched though every station is well away, since a fix only knows its own position. With 30 bearings from one station, and all the stations 500 to 3,000 m out, that happens to about 1 ellipse in 1,000 with 2° errors, 4 in 100 with 5°, and 15 in 100 with 10°.
 
 Its 95% is a linear approximation. In simulations of well-spread stations it held the animal 95 or 96 times in 100 with 2° errors, and 92 to 96 with 5° or 10°. With one station at 100 m and the others at 2 and 3 km, it held 93 with 2° errors. It's too hopeful in these cases:
+- **The animal moves.** One that walks at 0.25 m/s during five bearings over nine minutes is in the ellipse only 57 times in 100, though nearly every fix is confirmed.
+- **A station's error stays the same,** as when a tower is misaligned. Each reading still shrinks the ellipse. From ten readings at each of two such stations, it holds the animal about one time in four.
+- **One tower takes most of the bearings.** They can hide a disagreement between the other stations, unless the fix is checked.
 - **Many pairs cross at close to 15°.** The errors then decide which pairs pass, and the fix falls short of the animal. With two stations 20° apart and 5° errors, it held 87 in 100. If the true angle is under 15° and only an error lifted it over, it usually misses. More bearings from the same side make this worse. From a 60° arc with 5° errors, 30 bearings held 89 and 200 held 68, and with 10° errors they held 69 and 5. Take a bearing from another side instead.
 - **One of a few bearings is wild,** as from an echo. It usually widens the ellipse, but not always enough, above all if its station is the nearest. It can even shrink it, if the lines then nearly meet at the wrong place, so **a smaller ellipse doesn't show that a new bearing was good**. With one bearing up to 60° out, it held 64 in 100 from three stations and 79 from five. That's without the check for a bounce.
 - **A near tracker has too little to go on.** With one bearing from it and one from a far tower, the ellipse is a sliver, and held 86 to 92 in 100. With 60 from the tower and two trackers that face each other, it held 86. With 10° errors it held 88 with the tracker at 300 m and the tower at 1,500 m, and as few as 68 when their lines were only 30° apart. Stand square to the tower's line.
