@@ -1,9 +1,11 @@
 # bearings
 
-A Stet package for radio tracking. It combines bearings on a collar into a fix: a position, a 95% error ellipse, and a list of which pairs of bearings crossed where. Unless you opt out, it refuses any pair that crosses at less than 15°, and any bearing that's older than the fix window. If you ask, it also looks for a bearing that bounced, and leaves it out. Any fix can be followed up with more bearings.
+This is a Stet package for radio tracking. You give it bearings on an animal's collar, taken from several stations, and it gives you a *fix*: a position, a 95% error ellipse, and a list of which pairs of bearings crossed where.
 
-## Using it
-Add it to your project with `stet add PATH/TO/THIS/FOLDER wildlife/bearings`. It needs no grants.
+It has two guards. Unless you opt out, it refuses any pair that crosses at less than 15°, and any bearing that's older than the fix window. If you ask, it also checks for a bearing that bounced off a cliff, and leaves it out. Any fix can be followed up with more bearings.
+
+## Getting a fix
+Add the package to your project with `stet add PATH/TO/THIS/FOLDER wildlife/bearings`. It needs no grants. Then save this as src/main.stet, and run it with `stet run src/main.stet`.
 
 ```stet
 import wildlife/bearings { Bearing, EastNorth, Settings, Sighting }
@@ -27,8 +29,55 @@ fn main() {
 }
 ```
 
-Positions are in meters on a flat grid, such as one UTM zone. Angles are whole tenths of a degree, and bearings run clockwise from the grid's north. demo/main.stet is a longer example, which `stet run demo/main.stet` builds and runs.
+A *sighting* is one bearing, with where and when it was taken. Positions are in meters on a flat grid, such as one UTM zone. Angles are whole tenths of a degree, and bearings run clockwise from the grid's north.
 
+What can't be used is left out of the fix, and is listed in `fix.refusals` by its index in your list. If no crossing is left, the call fails with `NoFix`, which has the same list. There's a longer example in demo/main.stet.
+
+## What's proved
+The proofs are mainly about which bearings a fix uses. **The position and the ellipse aren't proved to be right, whatever the verdict,** so read [How far to trust a fix](#how-far-to-trust-a-fix) too. The proofs also rely on some geometry that's only tested: whether and where two lines meet ahead of their stations, how far apart two stations are, whether a sighting fits, and how far it misses. A mistake there could use or refuse the wrong pair, or blame the wrong bearing.
+
+**Corrections and angles are exact.**
+- Every bearing is between 0 and 3599 tenths, and a correction turns it by exactly that much, apart from whole turns.
+- The crossing angle is the angle between the two lines. It's the same in either order, never exceeds 900 tenths, and doesn't change when both bearings get the same correction.
+- Making, correcting and comparing bearings never panics, and nor does choosing the crossings.
+
+**A fix rests only on pairs that pass the rules,** whether or not it's checked.
+- Every crossing from `locate` is between two of your sightings, at 15° or more, and both were taken within the window and not after the fix's time.
+- The opt-out lets in only what its waiver names, and the fix records that waiver.
+- Even with the opt-out, a crossing's stations are different, on the grid and at least `least_separation` apart. Its lines aren't parallel, and it uses no repeat.
+- A crossing has the point and distances that were worked out for its pair, and each distance is at least a millimeter.
+- The position and ellipse are worked out from the listed crossings and your `bearing_error` alone.
+- Adding copies of its sightings to the end of a list never changes the position, the ellipse, the crossings, the verdict or whether there's a fix.
+
+**You're told what was left out, and why.**
+- Every pair that passes those rules and meets ahead of both stations is used, unless one of its sightings is refused as bounced. Every other pair is listed as refused, or one of its sightings is.
+- A call fails with `NoFix` just when no pair passes the rules and meets, checked or not.
+- Each refusal's reason is true. But "bounced" only means that the sighting doesn't fit the fix, so a good bearing can be refused that way.
+- Crossings and refusals are in order of their indexes, nothing is listed twice, and nothing is both used and refused.
+
+**A verdict tells you whether the sightings fit.** [Checking for a bounce](#checking-for-a-bounce) explains these words.
+- A fix is unchecked just when no tolerance was stated.
+- In a confirmed or unconfirmed fix, every kept sighting fits. In a disputed one, some kept sighting doesn't. A confirmed fix is spread.
+- Only a corrected fix refuses anything as bounced, and it refuses one or two, with their misses from its position. Those don't fit, while all the other kept sightings do, and are spread.
+- A fix is never corrected when leaving out a different whole spot is also a way. That rests on the check's own judgment of whether the rest fit and are spread, which is only tested.
+- A corrected fix has just the unchecked one's crossings that have no bounced sighting in them. Any other has the unchecked one's position, ellipse, crossings and refusals.
+
+**A follow-up is the same as starting again,** so all of the above holds for it.
+- A fix keeps the time, the whole list and the settings that it was made from.
+- `follow_up` gives just the fix or the failure that `locate` does, from the old sightings and then the new, at the new time and with the old settings. So both guards are on, whatever fix it starts from.
+- `follow_up_unguarded` matches `locate_unguarded` in the same way, with the old waiver.
+- With either call, following up one sighting at a time ends in the same fix as with all at once, if each step makes a fix and the last time is the same.
+
+## What's only tested
+- **The position and the ellipse** are compared with cases worked by hand, with a textbook least-squares fit, and with simulated errors of 2°, 5° and 10°. They're also tried with many bearings from one side, with stray bearings, and over 60 layouts of a far tower and a near tracker.
+- **The geometry that the proofs rely on** is tried all round the compass, and on both sides of each limit.
+- **The check's search** is compared with a slow model over 2,000 scenes, and again with bearings retaken. That tests who the suspects are, that a corrected fix had only one way, and that no spread group is overlooked, nor any way but a whole spot.
+- **Reading a bounced suspect again** from its spot gets no good bearing blamed, in the disputes among 2,000 layouts of four stations.
+- **A corrected fix** has, to the last bit, the position and ellipse of the list without the bounced sightings and their copies.
+- **Panics** in working out the position and the ellipse, or in a check, are only ruled out by tests, and so are numbers that aren't finite.
+- **The rest** is comparing fixes with `==`, the check's rates and speed, the examples on this page, and that a program that imports the package can limit the opt-outs but can't alter a fix.
+
+## The calls
 | Call | What it does |
 |-|-|
 | `Bearing.of(tenths)` | Makes a bearing, or returns none outside 0 to 3599. Use it for readings from a log. |
@@ -40,11 +89,18 @@ Positions are in meters on a flat grid, such as one UTM zone. Angles are whole t
 | `fix.follow_up(more, at)` | Returns a new `Fix` for the time `at`, from the fix's sightings and then `more`, with the same settings. Both guards are on. |
 | `fix.follow_up_unguarded(more, at)` | **The opt-out for a follow-up.** It keeps the fix's waiver too. |
 
-What's refused is left out of the fix, and listed by its index in your list. If no crossing is left, the call fails with `NoFix`, which has the same list. Even the opt-out refuses parallel lines, lines that cross behind a station, a bearing taken after `at`, a station with no usable position, and these:
+### Refusals and the opt-out
+Even the opt-out refuses parallel lines, lines that cross behind a station, a bearing taken after `at`, a station with no usable position, and these:
 - **A pair from one spot,** as `:too_close(i, j)`. That's two stations that are closer together than the settings' `least_separation`, in whole meters. It's 20 unless you state another, and 0 refuses no pair for this reason. Each of the two sightings still pairs with the others.
 - **A repeat,** as `:repeat(i, first)`. That's a sighting with exactly the same station, bearing and time as an earlier one, as from a log that was imported twice. The first is used as usual. A true second reading that your log can't tell from a copy is refused too, which can happen if you only keep times to the minute.
 
 To ban the opt-out in a program, put `nobody may use other opt-outs` in its limits in package.stet. To keep it to one module, write `only src/rough may use wildlife/bearings.locate_unguarded`, and for follow-ups `only src/rough may use wildlife/bearings.Fix.follow_up_unguarded`.
+
+### Invalid settings
+A negative window or `least_separation`, a `bearing_error` under 1, or a `tolerance` outside 1 to 900, is the caller's bug and panics. `Window.of`, `Separation.of`, `BearingError.of` and `Tolerance.of` return none for one instead.
+
+### Speed
+Time and memory grow with the number of pairs. 2,000 sightings take about 0.6 s and 250 MB. A check of 40 takes about 0.1 s at most. A fix also holds a copy of its list, which for 100,000 sightings takes about 0.2 ms and 3 MB.
 
 ## Checking for a bounce
 A signal that bounces off a cliff turns the antenna toward the cliff. To look for such a bearing, state a `tolerance` in the settings, from 1 to 900 tenths. Three times the bearing error is a good choice. It works with `locate` and with the opt-out.
@@ -86,7 +142,7 @@ The check looks at the *kept* sightings, which are those that aren't off the gri
 | `:corrected` | They don't agree, and there's exactly one way, which leaves out two sightings at most. The fix is made from the rest. |
 | `:disputed(suspects)` | They don't agree, and there's no way, or more than one, or the only one leaves out three or more. The suspects are the indexes that any way leaves out, in order, and there may be none. |
 
-A corrected fix refuses each sighting that it leaves out as `:bounced(i, miss)`, where `miss` is how far it points from the position, from 0 to 1800 tenths. Its pairs aren't listed, and its copies are still refused as repeats of it. Under any other verdict the fix is the one that you'd get unchecked, so **a disputed fix still has any bounce in it**. A check never makes or loses a fix.
+A corrected fix refuses each sighting that it leaves out as `:bounced(i, miss)`, where `miss` is how far it points from the position, from 0 to 1800 tenths. Its pairs aren't listed, and its copies are still refused as repeats of it. Under any other verdict the fix is the one that you'd get unchecked, so **a disputed fix still has any bounce in it**.
 
 **To settle a dispute, take a bearing from a new place.** Whatever turned a suspect's bearing is likely to turn it again, and more readings from one spot don't show which spot is wrong. The new place should be well away, since a bounce that's read again from just outside its spot can still get a good bearing blamed.
 
@@ -157,7 +213,7 @@ If a far tower takes many bearings while a tracker stands near the animal, those
 
 An ellipse is sometimes stretched though every station is well away, since a fix only knows its own position. With 30 bearings from one station, and all the stations 500 to 3,000 m out, that happens to about 1 ellipse in 1,000 with 2° errors, 4 in 100 with 5°, and 15 in 100 with 10°.
 
-Its 95% is a linear approximation. In simulations of well-spread stations it held the animal 95 or 96 times in 100 with 2° errors, and 92 to 96 with 5° or 10°. With one station at 100 m and the others at 2 and 3 km, it held 93 with 2° errors. It's too hopeful in these cases:
+The ellipse's 95% is a linear approximation. In simulations of well-spread stations it held the animal 95 or 96 times in 100 with 2° errors, and 92 to 96 with 5° or 10°. With one station at 100 m and the others at 2 and 3 km, it held 93 with 2° errors. It's too hopeful in these cases:
 - **The animal moves.** One that walks at 0.25 m/s during five bearings over nine minutes is in the ellipse only 57 times in 100, though nearly every fix is confirmed.
 - **A station's error stays the same,** as when a tower is misaligned. Each reading still shrinks the ellipse. From ten readings at each of two such stations, it holds the animal about one time in four.
 - **One tower takes most of the bearings.** They can hide a disagreement between the other stations, unless the fix is checked.
@@ -167,52 +223,15 @@ Its 95% is a linear approximation. In simulations of well-spread stations it hel
 - **Your logged position wanders as far as `least_separation`.** Stations' positions are taken as exact, so two bearings from one spot can then cross just ahead of it, and give a small ellipse there. With the usual 20 m, three bearings with 10° errors from one spot never gave a fix when the position's standard deviation was 3 m each way. They gave one once in 100 at 5 m, and 12 times in 100 at 10 m, and it always missed. State a separation of about seven times that deviation.
 - **A copy of a sighting was altered,** as by rounding its time. Any difference makes it a reading of its own, so it counts twice and shrinks the ellipse.
 
-Time and memory grow with the number of pairs. 2,000 sightings take about 0.6 s and 250 MB. A check of 40 takes about 0.1 s at most. A fix also holds a copy of its list, which for 100,000 sightings takes about 0.2 ms and 3 MB.
+## Working on the package
+| Where | What's there |
+|-|-|
+| bearings.stet | This has the four calls and their types. |
+| src/ | This is the private code. |
+| laws/ | These are the laws about verdicts, copies and follow-ups, which proved.stet imports. |
+| X.tests | These test the module X.stet beside them. |
+| tests/ | These are ordinary tests of the whole package, by subject. Helpers that tests share go in tests/helpers.tests. |
+| test/ | These are scripts, which only `stet test --scripts` runs. They time the built package, make the table of rates, or add the package to a new project. |
+| NOTES.md | This has the rules that must always hold, and the finer ones that this page leaves out. |
 
-## What's proved
-- Every bearing is between 0 and 3599 tenths, and any correction turns it by exactly that much, apart from whole turns.
-- The crossing angle is the angle between the two lines. It's the same in either order, never exceeds 900 tenths, and doesn't change when both bearings get the same correction.
-- Every crossing in a fix from `locate` is between two of your sightings, at 15° or more, and both were taken within the window and not after `at`.
-- The opt-out lets in only what its waiver names, and the fix records that waiver.
-- Even with the opt-out, a crossing is never of parallel lines, of two bearings from one station, or from a station that's off the grid.
-- Even with the opt-out, a crossing's two stations are at least `least_separation` apart.
-- Even with the opt-out, no crossing uses a repeat. Adding copies of its sightings to the end of a list never changes the position, the ellipse, the crossings, the verdict or whether there's a fix.
-- A crossing's point, and its distance from each station, are the ones that were worked out for that pair. Each distance is at least a millimeter.
-- Every pair that passes these rules and meets ahead of both stations is used, unless one of its sightings is refused as bounced. Every other pair is listed as refused, or one of its sightings is.
-- A call fails with `NoFix` just when no pair passes the rules and meets. A check makes no difference to that.
-- Each refusal's reason is true. But "bounced" only means that the sighting doesn't fit the fix, so a good bearing can be refused that way.
-- Crossings and refusals are in order of their indexes, nothing is listed twice, and nothing is both used and refused.
-- A fix's position and ellipse are worked out from its listed crossings and your `bearing_error` alone.
-- Making, correcting and comparing bearings never panics, and nor does choosing the crossings.
-
-All of that holds for a checked fix too, though the check itself is only tested for panics. These are proved about it:
-- A fix is unchecked just when no tolerance was stated.
-- In a confirmed or unconfirmed fix, every kept sighting fits. In a disputed one, some kept sighting doesn't. A confirmed fix is spread.
-- Only a corrected fix refuses anything as bounced, and it refuses one or two. Those don't fit its position, and all the other kept sightings do, and are spread. Each such refusal gives the miss from that position.
-- A fix is never corrected when leaving out a different whole spot is also a way. That rests on the check's own judgment of whether the rest fit and are spread, which is tested as below.
-- A corrected fix has just the crossings of the unchecked one that have no bounced sighting in them. Any other fix has the unchecked one's position, ellipse, crossings and refusals.
-
-These are proved about follow-ups:
-- A fix keeps the time, the whole list and the settings that it was made from.
-- `follow_up` gives just the fix that `locate` does, from the old sightings and then the new, at the new time and with the old settings. It fails when `locate` would, with the same refusals.
-- `follow_up_unguarded` matches `locate_unguarded` in the same way, with the old waiver. So all of the above holds for both kinds of follow-up.
-- Whatever fix it starts from, `follow_up` uses no crossing under 15°, and no bearing that's older than the window or after the new time.
-- With either call, following up one sighting at a time ends in the same fix as with all at once, if each step makes a fix and the last time is the same.
-
-**The position and the ellipse aren't proved to be right, whatever the verdict.** The rules above also rely on some geometry that's only tested: whether and where two lines meet ahead of their stations, how far apart two stations are, whether a sighting fits, and how far it misses. A mistake there could use or refuse the wrong pair, or blame the wrong bearing.
-
-## What's only tested
-- Whether two lines meet ahead of their stations, and where. That's tried all round the compass, on both sides of the millimeter, and across the whole grid.
-- The distance between two stations. It's tried at every offset of whole meters up to 85 each way, ties included.
-- The position and the ellipse. They're compared with cases worked by hand, of up to 60 bearings that disagree, with a textbook least-squares fit, and with simulated bearings that have errors of 2°, 5° and 10°. They're also tried with up to 60 bearings from one side, with a stray bearing from beside a station or from far away, and over 60 layouts of a far tower and a near tracker.
-- That working out the position and the ellipse never panics, and gives finite numbers, and that a check never panics.
-- Whether a sighting fits, and how far it misses. That's tried all round the compass, on both sides of each limit.
-- That no spread group is overlooked, nor any way but a whole spot, that a corrected fix had only one way, and who the suspects are. They're compared with a slow model over 2,000 scenes, and again with bearings retaken.
-- That reading a bounced suspect again from its spot gets no good bearing blamed. That's tried on the disputes among 2,000 layouts of four stations.
-- That a corrected fix's position and ellipse are, to the last bit, those of the list without the bounced sightings and their copies. The proofs leave out that the shorter list's different indexes change nothing.
-- Comparing fixes with `==`.
-- The table of how often the check is right, which test/check_rates.stet makes, and its speed, which test/check_time.stet measures.
-- How the package looks to a program that imports it. The shell scripts in test/ add it to a new project, run the examples above, give the follow-up example late reports, and try `Window.of`, `Separation.of`, `BearingError.of`, `Tolerance.of` and both ways to limit each opt-out. They also check that the program can't alter a fix or import the private modules.
-
-## What's checked at run time
-A negative window or `least_separation`, a `bearing_error` under 1, or a `tolerance` outside 1 to 900, is the caller's bug and panics. `Window.of`, `Separation.of`, `BearingError.of` and `Tolerance.of` return none for one instead.
+A change has to pass `stet prove --thorough`, and then `stet test --thorough --scripts`.
